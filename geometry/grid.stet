@@ -1,0 +1,84 @@
+// Coordinates as whole numbers, so that all the geometry is exact.
+
+// A unit is one decimal place finer than the finest precision, so half a step is a whole number.
+pub const degree = 10_000_000_000_000
+const unit_places = 13
+
+pub const quarter_turn = 90 * degree
+pub const half_turn = 180 * degree
+pub const full_turn = 360 * degree
+
+// Decimal places. An F64 is good for 15 digits, and a longitude has three before its point.
+pub type Precision = Int where 0 <= it <= 12
+
+pub type Longitude = Int where -half_turn <= it <= half_turn
+pub type Latitude = Int where -quarter_turn <= it <= quarter_turn
+
+// Points are ordered from west to east, and then from south to north.
+pub data Point { x: Longitude, y: Latitude }
+
+pub Point is Ordered
+
+// The points that can be written at one precision. They are `step` units apart, and the date line
+// and the poles are among them.
+pub type Grid { pub readonly step: Int } where 10 <= step <= degree
+  claim @step % 2 == 0 and quarter_turn % @step == 0
+
+pub fn Grid.new(precision: Precision) -> Grid {
+  claim result.step * 10.pow(precision) == degree
+
+  Grid { step: 10.pow(unit_places - precision) }
+}
+
+// Halves round east and north. Unlike rounding them away from zero, that treats every part of the
+// map alike, so it can't stretch a segment of 180 degrees into a longer one.
+pub fn Grid.round(self, point: Point) -> Point {
+  claim @is_nearest(result.x, point.x) and @is_nearest(result.y, point.y)
+
+  Point { x: @nearest(point.x), y: @nearest(point.y) }
+}
+
+fn Grid.nearest(self, units: Longitude) -> Int { (units + @step / 2).floor_div(@step) * @step }
+
+pub spec fn Grid.is_nearest(self, rounded: Int, exact: Int) -> Bool {
+  rounded % @step == 0 and -@step < 2 * (rounded - exact) <= @step
+}
+
+// Wraps a longitude that is beyond the date line. Returns none for NaN and the infinities.
+pub fn longitude(degrees: F64) -> Longitude? {
+  // Floats this large are whole numbers, so their remainder is exact.
+  units = try to_units(if degrees.abs() >= 1e16 { degrees.floor_mod(360.0) } else { degrees })
+  if units.abs() <= half_turn { return Int(units) }
+  Int((units + half_turn).floor_mod(full_turn)) - half_turn
+}
+
+// Returns none for anything that isn't from -90 to 90.
+pub fn latitude(degrees: F64) -> Latitude? {
+  if -90.0 <= degrees <= 90.0 { Int(try to_units(degrees)) } else { none }
+}
+
+// Converts the decimal that a float prints as, so that 1.005 is a tie and 190.1 wraps to exactly
+// -169.9. It rounds down, which can't change the result of a later `round`.
+fn to_units(degrees: F64) -> i128? {
+  (digits, exponent) = try degrees.decimal_digits()
+  shift = exponent + unit_places
+  if shift >= 0 {
+    return i128(digits) * 10.pow(shift / 2) * 10.pow(shift - shift / 2)
+  }
+
+  // There are at most 17 digits, so any longer shift gives the same answer as this one.
+  digits.floor_div(10.pow(min(-shift, 18)))
+}
+
+// Writes a coordinate in degrees, with no exponent, trailing zeros or negative zero.
+pub fn add_degrees(edit out: Text, units: Longitude) {
+  if units < 0 { out.push('-') }
+  out.add_int(units.abs() / degree)
+
+  var rest = units.abs() % degree
+  if rest > 0 { out.push('.') }
+  while rest > 0 {
+    out.add_int(rest * 10 / degree)
+    rest = rest * 10 % degree
+  }
+}
