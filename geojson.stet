@@ -1,0 +1,67 @@
+// The text of GeoJSON (RFC 7946), for geometry that has already been cut and rounded.
+
+import json
+import ./geometry/grid { Point, add_degrees }
+
+pub type Geometry = points(List<Point>)
+
+// The id and the properties' values are JSON already.
+pub fn add_feature(edit out: Text, id: Text?, properties: Map<Text, Text>, geometry: Geometry) {
+  out.add(`{"type":"Feature"`)
+  if id is some(value) { out.add(`,"id":` + value) }
+
+  out.add(`,"geometry":`)
+  match geometry {
+    :points(points) => add_geometry(edit out, "Point", points, add_point)
+  }
+
+  members = properties.map((name, value) => "{json.quote(name)}:{value}")
+  out.add(`,"properties":{` + members.join(",") + "}}")
+}
+
+// Joins features that were written by add_feature, one to a line.
+pub fn collection(features: [Text]) -> Text {
+  var out = `{"type":"FeatureCollection"`
+  out.add(`,"features":[`)
+  for index, feature in features {
+    out.add(if index == 0 { "\n" } else { ",\n" })
+    out.add(feature)
+  }
+
+  out.add("\n]}")
+  out
+}
+
+fn add_geometry<T>(edit out: Text, kind: Str, pieces: [T], add_piece: fn(edit Text, T)) {
+  match pieces {
+    [] => return out.add("null")
+    [piece] => {
+      out.add(`{"type":"` + kind + `","coordinates":`)
+      add_piece(edit out, piece)
+    }
+    else => {
+      out.add(`{"type":"Multi` + kind + `","coordinates":`)
+      add_list(edit out, pieces, add_piece)
+    }
+  }
+
+  out.push('}')
+}
+
+fn add_list<T>(edit out: Text, items: [T], add_item: fn(edit Text, T)) {
+  out.push('[')
+  for index, item in items {
+    if index > 0 { out.push(',') }
+    add_item(edit out, item)
+  }
+
+  out.push(']')
+}
+
+fn add_point(edit out: Text, point: Point) {
+  out.push('[')
+  add_degrees(edit out, point.x)
+  out.push(',')
+  add_degrees(edit out, point.y)
+  out.push(']')
+}

@@ -1,0 +1,29 @@
+// What the writer tells its caller about the features that it was given.
+
+// Where something is in the caller's input. Everything is counted from 0. `part` says which of a
+// feature's points, routes or areas, and `hole` is none unless it's one of an area's holes.
+pub data Place { feature: Size, part: Size = 0, hole: Size? = none }
+
+pub Place is Shown {
+  fn text(self) -> Text {
+    "feature {@feature}, part {@part}" + (@hole.map(hole => ", hole {hole}") else "")
+  }
+}
+
+// Why nothing was written.
+pub data Refusal { place: Place, reason: Reason }
+
+// The number is the index of the position in its route or ring, and is 0 for a point.
+pub type Reason = bad_longitude(Size) | bad_latitude(Size)
+
+pub Refusal is Shown {
+  fn text(self) -> Text {
+    explanation = match @reason {
+      :bad_longitude(index) => "the longitude of position {index} isn't a finite number"
+      :bad_latitude(index) =>
+        "the latitude of position {index} isn't from -90 to 90 (longitude comes first)"
+    }
+
+    "{@place}: {explanation}"
+  }
+}

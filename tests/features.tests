@@ -1,0 +1,61 @@
+import json { Json }
+import mapwriter { Place, Refusal, at, point, points, write }
+import ./helpers { drawn, member }
+
+test "a collection has a line for each feature" {
+  suva = point(at(178.4419, -18.1416)).with_id("SUV").with_property("name", "Suva")
+  expect write([suva, point(at(0.0, 0.0))], 2).geojson == """
+    \{"type":"FeatureCollection","features":[
+    \{"type":"Feature","id":"SUV","geometry":\{"type":"Point","coordinates":[178.44,-18.14]},"properties":\{"name":"Suva"}},
+    \{"type":"Feature","geometry":\{"type":"Point","coordinates":[0,0]},"properties":\{}}
+    ]}
+    """
+}
+
+test "a collection may be empty" {
+  expect json.parse(write([], 6).geojson).json() == `{"type":"FeatureCollection","features":[]}`
+}
+
+test "the type of a geometry follows its number of pieces" {
+  expect drawn(points([])) == "null"
+  expect drawn(points([at(1.0, 2.0)])) == "Point [1,2]"
+  expect drawn(points([at(190.0, 90.0), at(180.0, -90.0)])) == "MultiPoint [[-170,90],[180,-90]]"
+}
+
+data Depth is Json { meters: F64, surveys: List<Int> }
+
+test "properties keep their order and their precision, and the last value wins" {
+  feature = point(at(0.0, 0.0))
+    .with_property("open", false)
+    .with_property("depth", Depth { meters: 10.125, surveys: [1998, 2020] })
+    .with_property("open", true)
+    .with_property("slope", F64.nan())
+
+  expect member(feature, "properties", 0)
+    == `{"open":true,"depth":{"meters":10.125,"surveys":[1998,2020]},"slope":"NaN"}`
+
+  expect member(feature.with_numeric_id(7), "id") == "7"
+}
+
+test "any name, value and id reads back" (name: Text, value: Text, id: Text) {
+  feature = point(at(0.0, 0.0)).with_property(name, value).with_id(id)
+  expect json.parse(member(feature, "properties")).at(name).text() == value
+  expect json.decode<Text>(member(feature, "id")) == id
+}
+
+test "a position that isn't on the globe is refused" {
+  good = at(1.0, 2.0)
+  place = Place { feature: 1, part: 1 }
+  expect write(
+    [point(good), points([good, at(each(F64.nan(), F64.infinity()), 0.0)])],
+    6,
+  ) fails Refusal { place: Place { feature: 1, part: 1, hole: none }, reason: :bad_longitude(0) }
+
+  expect write([point(at(0.0, each(90.000001, -91.0, F64.nan())))], 0) fails Refusal {
+    reason: :bad_latitude(0),
+    ..,
+  }
+
+  expect "{Refusal { place, reason: :bad_latitude(0) }}"
+    == "feature 1, part 1: the latitude of position 0 isn't from -90 to 90 (longitude comes first)"
+}
