@@ -1,14 +1,22 @@
 // The text of GeoJSON (RFC 7946), for geometry that has already been cut and rounded.
 
 import json
-import ./geometry/grid { Point, add_degrees }
+import ./geometry/bounds { Extent }
+import ./geometry/grid { Longitude, Point, add_degrees }
 
 pub type Geometry = points(List<Point>)
+
+pub fn Geometry.extents(self) -> List<Extent> {
+  match self {
+    :points(points) => points.map(point => bounds.extent([point]))
+  }
+}
 
 // The id and the properties' values are JSON already.
 pub fn add_feature(edit out: Text, id: Text?, properties: Map<Text, Text>, geometry: Geometry) {
   out.add(`{"type":"Feature"`)
   if id is some(value) { out.add(`,"id":` + value) }
+  add_bbox(edit out, geometry.extents())
 
   out.add(`,"geometry":`)
   match geometry {
@@ -20,8 +28,9 @@ pub fn add_feature(edit out: Text, id: Text?, properties: Map<Text, Text>, geome
 }
 
 // Joins features that were written by add_feature, one to a line.
-pub fn collection(features: [Text]) -> Text {
+pub fn collection(features: [Text], extents: [Extent]) -> Text {
   var out = `{"type":"FeatureCollection"`
+  add_bbox(edit out, extents)
   out.add(`,"features":[`)
   for index, feature in features {
     out.add(if index == 0 { "\n" } else { ",\n" })
@@ -30,6 +39,13 @@ pub fn collection(features: [Text]) -> Text {
 
   out.add("\n]}")
   out
+}
+
+fn add_bbox(edit out: Text, extents: [Extent]) {
+  box = bounds.around(extents) else return
+  sides: [Longitude; 4] = [box.west, box.south, box.east, box.north]
+  out.add(`,"bbox":`)
+  add_list(edit out, sides, add_degrees)
 }
 
 fn add_geometry<T>(edit out: Text, kind: Str, pieces: [T], add_piece: fn(edit Text, T)) {

@@ -5,6 +5,7 @@ pub module
 
 import json { Json }
 import ./geojson { Geometry }
+import ./geometry/bounds { Extent }
 import ./geometry/grid { Grid, Point }
 import ./problems
 
@@ -45,15 +46,16 @@ pub data Written { geojson: Text }
 // Writes a FeatureCollection that has each of the features, in order.
 pub fn write(features: [Feature], precision: Precision) -> Written fails Refusal {
   rounding = Grid(precision)
-  var texts = List<Text>()
+  var texts = List<Text>(), extents = List<Extent>()
   for index, feature in features {
     geometry = draw(feature.shape, index, rounding)
     var text = ""
     geojson.add_feature(edit text, feature.id, feature.properties, geometry)
     texts.push(text)
+    extents.append(geometry.extents())
   }
 
-  Written { geojson: geojson.collection(texts) }
+  Written { geojson: geojson.collection(texts, extents) }
 }
 
 fn draw(shape: Shape, feature: Size, rounding: Grid) -> Geometry {

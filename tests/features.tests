@@ -5,9 +5,9 @@ import ./helpers { drawn, member }
 test "a collection has a line for each feature" {
   suva = point(at(178.4419, -18.1416)).with_id("SUV").with_property("name", "Suva")
   expect write([suva, point(at(0.0, 0.0))], 2).geojson == """
-    \{"type":"FeatureCollection","features":[
-    \{"type":"Feature","id":"SUV","geometry":\{"type":"Point","coordinates":[178.44,-18.14]},"properties":\{"name":"Suva"}},
-    \{"type":"Feature","geometry":\{"type":"Point","coordinates":[0,0]},"properties":\{}}
+    \{"type":"FeatureCollection","bbox":[0,-18.14,178.44,0],"features":[
+    \{"type":"Feature","id":"SUV","bbox":[178.44,-18.14,178.44,-18.14],"geometry":\{"type":"Point","coordinates":[178.44,-18.14]},"properties":\{"name":"Suva"}},
+    \{"type":"Feature","bbox":[0,0,0,0],"geometry":\{"type":"Point","coordinates":[0,0]},"properties":\{}}
     ]}
     """
 }
@@ -20,6 +20,12 @@ test "the type of a geometry follows its number of pieces" {
   expect drawn(points([])) == "null"
   expect drawn(points([at(1.0, 2.0)])) == "Point [1,2]"
   expect drawn(points([at(190.0, 90.0), at(180.0, -90.0)])) == "MultiPoint [[-170,90],[180,-90]]"
+}
+
+test "a box reaches across the date line if that makes it narrower" {
+  fiji = [at(177.0, -20.0), at(-178.0, -16.0)]
+  expect member(points(fiji), "bbox") == "[177,-20,-178,-16]"
+  expect json.parse(write(fiji.map(point), 6).geojson).at("bbox").json() == "[177,-20,-178,-16]"
 }
 
 data Depth is Json { meters: F64, surveys: List<Int> }

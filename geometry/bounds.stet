@@ -1,0 +1,71 @@
+// Bounding boxes, which may reach across the date line.
+
+import ./grid { Latitude, Longitude, Point, full_turn }
+
+// As in GeoJSON, a box that reaches across the date line has `west` greater than `east`.
+pub data Bounds { west: Longitude, south: Latitude, east: Longitude, north: Latitude }
+
+// The box around one piece of a shape, which never reaches across the date line.
+pub type Extent = Bounds where it.west <= it.east
+
+pub spec fn Bounds.holds(self, point: Point) -> Bool {
+  @south <= point.y <= @north
+    and if @west <= @east {
+      @west <= point.x <= @east
+    } else {
+      point.x >= @west or point.x <= @east
+    }
+}
+
+pub fn extent(points: [Point]) -> Extent {
+  require points.size > 0
+  claim every point in points { result.holds(point) }
+
+  var west = points[0].x, south = points[0].y, east = west, north = south
+  for point in points {
+    west = min(west, point.x)
+    south = min(south, point.y)
+    east = max(east, point.x)
+    north = max(north, point.y)
+  }
+
+  Bounds { west, south, east, north }
+}
+
+// The narrowest box around the extents. It leaves out the widest band of longitudes that none of
+// them touches, and in a tie it doesn't reach across the date line.
+pub fn around(extents: [Extent]) -> Bounds? {
+  claim (result is none) == extents.is_empty()
+  claim if result is some(bounds) {
+    every piece in extents {
+      every point: Point { not piece.holds(point) or bounds.holds(point) }
+    }
+  }
+
+  sorted = extents.sorted_by(piece => piece.west)
+  var whole: Bounds = try sorted.first()
+  var gap_start: Longitude = 0, gap_end: Longitude = 0
+  for at, piece in sorted {
+    invariant gap_start <= gap_end and whole.west == sorted[0].west and whole.west <= whole.east
+    invariant gap_start == gap_end or every later in sorted[at..] { later.west >= gap_end }
+    invariant every done in sorted[..at] {
+      done.east <= whole.east
+        and whole.south <= done.south
+        and done.north <= whole.north
+        and (gap_start == gap_end or done.east <= gap_start or done.west >= gap_end)
+    }
+
+    if piece.west - whole.east > gap_end - gap_start {
+      gap_start = whole.east
+      gap_end = piece.west
+    }
+
+    whole.east = max(whole.east, piece.east)
+    whole.south = min(whole.south, piece.south)
+    whole.north = max(whole.north, piece.north)
+  }
+
+  gap_at_date_line = full_turn - (whole.east - whole.west)
+  if gap_end - gap_start <= gap_at_date_line { return whole }
+  Bounds { ..whole, west: gap_end, east: gap_start }
+}
