@@ -3,12 +3,14 @@
 import json
 import ./geometry/bounds { Extent }
 import ./geometry/grid { Longitude, Point, add_degrees }
+import ./geometry/routes { Line }
 
-pub type Geometry = points(List<Point>)
+pub type Geometry = points(List<Point>) | lines(List<Line>)
 
 pub fn Geometry.extents(self) -> List<Extent> {
   match self {
     :points(points) => points.map(point => bounds.extent([point]))
+    :lines(lines) => lines.map(line => bounds.extent(line.points))
   }
 }
 
@@ -21,6 +23,7 @@ pub fn add_feature(edit out: Text, id: Text?, properties: Map<Text, Text>, geome
   out.add(`,"geometry":`)
   match geometry {
     :points(points) => add_geometry(edit out, "Point", points, add_point)
+    :lines(lines) => add_geometry(edit out, "LineString", lines, add_line)
   }
 
   members = properties.map((name, value) => "{json.quote(name)}:{value}")
@@ -73,6 +76,8 @@ fn add_list<T>(edit out: Text, items: [T], add_item: fn(edit Text, T)) {
 
   out.push(']')
 }
+
+fn add_line(edit out: Text, line: Line) { add_list(edit out, line.points, add_point) }
 
 fn add_point(edit out: Text, point: Point) {
   out.push('[')

@@ -6,7 +6,9 @@ pub module
 import json { Json }
 import ./geojson { Geometry }
 import ./geometry/bounds { Extent }
+import ./geometry/dateline { Vertex }
 import ./geometry/grid { Grid, Point }
+import ./geometry/routes as lines { Line }
 import ./problems
 
 // How many decimal places to write, from 0 to 12. Six is about 10 cm.
@@ -15,13 +17,15 @@ pub type Precision = grid.Precision
 pub type Place = problems.Place
 pub type Refusal = problems.Refusal
 pub type Reason = problems.Reason
+pub type Collapse = problems.Collapse
+pub type CollapseKind = problems.CollapseKind
 
 // In degrees. A longitude may be beyond 180 or -180, and then it wraps around.
 pub data Position { longitude: F64, latitude: F64 }
 
 pub fn at(longitude: F64, latitude: F64) -> Position { Position { longitude, latitude } }
 
-type Shape = points(List<Position>)
+type Shape = points(List<Position>) | routes(List<List<Position>>)
 
 // A shape and its properties. The id and the properties' values are kept as JSON.
 pub type Feature { shape: Shape, id: Text? = none, properties: Map<Text, Text> = Map() }
@@ -30,6 +34,12 @@ pub fn point(position: Position) -> Feature { points([position]) }
 
 // Several points that share their properties.
 pub fn points(take positions: List<Position>) -> Feature { Feature { shape: :points(positions) } }
+
+// A route goes the short way round from each position to the next, in a straight line on the map.
+pub fn route(take positions: List<Position>) -> Feature { routes([positions]) }
+
+// Several routes that share their properties.
+pub fn routes(take parts: List<List<Position>>) -> Feature { Feature { shape: :routes(parts) } }
 
 // Sets a property to anything that can be written as JSON, replacing any earlier value.
 pub fn Feature.with_property<T: Json>(take self, name: Str, value: T) -> Feature {
@@ -41,29 +51,63 @@ pub fn Feature.with_id(take self, id: Str) -> Feature { Feature { ..self, id: js
 
 pub fn Feature.with_numeric_id(take self, id: Int) -> Feature { Feature { ..self, id: "{id}" } }
 
-pub data Written { geojson: Text }
+pub data Written { geojson: Text, collapsed: List<Collapse> }
 
-// Writes a FeatureCollection that has each of the features, in order.
+// Writes a FeatureCollection that has each of the features, in order. A feature of which nothing
+// remains keeps its properties, and has a null geometry.
 pub fn write(features: [Feature], precision: Precision) -> Written fails Refusal {
   rounding = Grid(precision)
-  var texts = List<Text>(), extents = List<Extent>()
+  var texts = List<Text>(), extents = List<Extent>(), collapsed = List<Collapse>()
   for index, feature in features {
-    geometry = draw(feature.shape, index, rounding)
+    geometry = draw(feature.shape, index, rounding, edit collapsed)
     var text = ""
     geojson.add_feature(edit text, feature.id, feature.properties, geometry)
     texts.push(text)
     extents.append(geometry.extents())
   }
 
-  Written { geojson: geojson.collection(texts, extents) }
+  Written { geojson: geojson.collection(texts, extents), collapsed }
 }
 
-fn draw(shape: Shape, feature: Size, rounding: Grid) -> Geometry {
+fn draw(shape: Shape, feature: Size, rounding: Grid, edit report: List<Collapse>) -> Geometry {
   match shape {
     :points(positions) => :points(List.filled_by(positions.size, part => {
       rounding.round(read_position(positions[part], Place { feature, part }, 0))
     }))
+    :routes(parts) => :lines(
+      List
+        .filled_by(parts.size, part => {
+          draw_route(parts[part], Place { feature, part }, rounding, edit report)
+        })
+        .join([])
+    )
   }
+}
+
+fn draw_route(
+  positions: [Position],
+  place: Place,
+  rounding: Grid,
+  edit report: List<Collapse>,
+) -> List<Line> {
+  // A route is never left out without being reported.
+  claim if succeeds and result.is_empty() { report.has(Collapse { place, kind: :vanished }) }
+
+  path = dateline.follow(read_vertices(positions, place), rounding)
+  if path.segments.is_empty() {
+    report.push(Collapse { place, kind: :vanished })
+  } else if path.merged > 0 {
+    report.push(Collapse { place, kind: :merged_points(path.merged) })
+  }
+
+  lines.join(path.segments)
+}
+
+fn read_vertices(positions: [Position], place: Place) -> List<Vertex> {
+  List.filled_by(positions.size, index => Vertex {
+    point: read_position(positions[index], place, index),
+    given_longitude: positions[index].longitude,
+  })
 }
 
 fn read_position(position: Position, place: Place, index: Size) -> Point {

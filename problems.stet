@@ -27,3 +27,24 @@ pub Refusal is Shown {
     "{@place}: {explanation}"
   }
 }
+
+// Something that couldn't be written as it was given.
+pub data Collapse { place: Place, kind: CollapseKind }
+
+pub type CollapseKind =
+  // This many positions were left out, as each rounds to the same point as the one before it.
+  | merged_points(Size)
+
+  // It was left out, as the route has no length.
+  | vanished
+
+pub Collapse is Shown {
+  fn text(self) -> Text {
+    explanation = match @kind {
+      :merged_points(count) => "{count.with_noun("position", "positions")} merged with a neighbor"
+      :vanished => "left out, as nothing remains of it at this precision"
+    }
+
+    "{@place}: {explanation}"
+  }
+}

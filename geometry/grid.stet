@@ -44,6 +44,31 @@ pub spec fn Grid.is_nearest(self, rounded: Int, exact: Int) -> Bool {
   rounded % @step == 0 and -@step < 2 * (rounded - exact) <= @step
 }
 
+// Rounding can't move two longitudes from one side of being 180 degrees apart to the other.
+pub proof fn Grid.keeps_half_turn(self, a: Int, b: Int, rounded_a: Int, rounded_b: Int) {
+  require @is_nearest(rounded_a, a) and @is_nearest(rounded_b, b)
+  claim if b - a <= half_turn { rounded_b - rounded_a <= half_turn }
+  claim if b - a >= half_turn { rounded_b - rounded_a >= half_turn }
+
+  multiples_differ_by_a_step(rounded_a, rounded_b, quarter_turn, @step)
+}
+
+proof fn multiples_differ_by_a_step(a: Int, b: Int, c: Int, step: Int) {
+  require step > 0 and a % step == 0 and b % step == 0 and c % step == 0
+  claim b - a == 2 * c or b - a >= 2 * c + step or b - a <= 2 * c - step
+
+  spec count = b / step - a / step - 2 * (c / step)
+  prove b - a - 2 * c == count * step
+}
+
+// The coordinate that is `part / whole` of the way from one to another, rounded down to a unit.
+pub fn between(from: Longitude, to: Longitude, part: i128, whole: i128) -> Longitude {
+  require 0 <= part <= whole and whole > 0
+  claim min(from, to) <= result <= max(from, to)
+
+  from + Int(i128(to - from).mul_div(part, whole, :floor) else panic("it's between two Ints"))
+}
+
 // Wraps a longitude that is beyond the date line. Returns none for NaN and the infinities.
 pub fn longitude(degrees: F64) -> Longitude? {
   // Floats this large are whole numbers, so their remainder is exact.

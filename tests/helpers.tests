@@ -1,5 +1,13 @@
 import json
-import mapwriter { Feature, Precision }
+import mapwriter { Collapse, Feature, Position, Precision, at }
+
+// Reads positions that are written as in "170 0, -170 10".
+pub fn path(text: Str) -> List<Position> {
+  text.split(',').map(pair => {
+    numbers = pair.words().map(word => word.to_float() else panic("not a number"))
+    at(numbers[0], numbers[1])
+  })
+}
 
 // One member of a feature, as it's written.
 pub fn member(feature: Feature, name: Str, precision: Precision = 6) -> Text {
@@ -12,4 +20,17 @@ pub fn drawn(feature: Feature, precision: Precision = 6) -> Text {
   geometry = json.parse(member(feature, "geometry", precision))
   if geometry.json() == "null" { return "null" }
   "{geometry.at("type").text()} {geometry.at("coordinates").json()}"
+}
+
+pub fn report(feature: Feature, precision: Precision = 6) -> List<Collapse> {
+  mapwriter.write([feature], precision).collapsed
+}
+
+// What collapsed in a feature that has one part. Each kind comes with its hole, if it's in one.
+pub fn kinds(feature: Feature, precision: Precision = 6) -> Text {
+  report(feature, precision)
+    .map(collapse => {
+      (collapse.place.hole.map(hole => "hole {hole} ") else "") + "{collapse.kind}"
+    })
+    .join(", ")
 }

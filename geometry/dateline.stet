@@ -1,0 +1,93 @@
+// Rounds a path, and cuts its segments where they cross the date line.
+
+import ./grid { Grid, Point, full_turn, half_turn }
+
+// A position that hasn't been rounded, and its longitude as it was before wrapping.
+pub data Vertex { point: Point, given_longitude: F64 }
+
+pub spec fn is_short(from: Point, to: Point) -> Bool { -half_turn <= to.x - from.x <= half_turn }
+
+// A straight line on the flat map.
+pub type Segment { pub readonly from: Point, pub readonly to: Point }
+  claim is_short(@from, @to) and @from != @to
+
+pub fn Segment.is_on_date_line(self) -> Bool { @from.x == @to.x and @from.x.abs() == half_turn }
+
+// The date line is both sides of the map, so a segment along it can be drawn on either.
+pub fn Segment.on_other_side(self) -> Segment {
+  Segment { from: Point { ..@from, x: -@from.x }, to: Point { ..@to, x: -@to.x } }
+}
+
+pub data Path {
+  segments: List<Segment> = [],
+
+  // How many positions were rounded onto the one before them, which was somewhere else.
+  merged: Size = 0,
+}
+
+pub fn follow(vertices: [Vertex], rounding: Grid) -> Path {
+  var path = Path {}
+  for index in 1..vertices.size {
+    from = vertices[index - 1]
+    to = vertices[index]
+    laps = crossings(from, to)
+    size_before = path.segments.size
+    add_cut(edit path.segments, from.point, to.point, laps, rounding)
+
+    has_moved = span(from.point, to.point, laps) != 0 or from.point.y != to.point.y
+    if has_moved and path.segments.size == size_before { path.merged += 1 }
+  }
+
+  path
+}
+
+// 1 for crossing the date line eastward, -1 for westward, and 0 for not crossing it.
+type Laps = Int where -1 <= it <= 1
+
+fn span(from: Point, to: Point, laps: Laps) -> Int { to.x + laps * full_turn - from.x }
+
+// A segment goes the short way round. If both ways are as long, it goes east when the given
+// longitude rises. This is decided before rounding, so that the precision can't change it.
+fn crossings(from: Vertex, to: Vertex) -> Laps {
+  claim -half_turn <= span(from.point, to.point, result) <= half_turn
+
+  direct = to.point.x - from.point.x
+  if direct < -half_turn or (direct == -half_turn and to.given_longitude > from.given_longitude) {
+    1
+  } else if direct > half_turn
+      or (direct == half_turn and to.given_longitude < from.given_longitude) {
+    -1
+  } else {
+    0
+  }
+}
+
+fn add_cut(edit segments: List<Segment>, start: Point, end: Point, laps: Laps, rounding: Grid) {
+  proved require -half_turn <= span(start, end, laps) <= half_turn
+
+  from = rounding.round(start)
+  to = rounding.round(end)
+  proof rounding.keeps_half_turn(start.x, end.x, from.x, to.x)
+  proof rounding.keeps_half_turn(end.x, start.x, to.x, from.x)
+  if laps == 0 { return add_segment(edit segments, from, to) }
+
+  // The latitude comes from the rounded ends, so that the cut doesn't put a kink in the segment.
+  // If the whole segment is on the date line, it's drawn on the side where it ends.
+  side = laps * half_turn
+  width = span(from, to, laps)
+  y = if width == 0 {
+    from.y
+  } else {
+    grid.between(from.y, to.y, (side - from.x).abs(), width.abs())
+  }
+
+  cut = rounding.round(Point { x: side, y })
+  add_segment(edit segments, from, Point { x: side, y: cut.y })
+  add_segment(edit segments, Point { x: -side, y: cut.y }, to)
+}
+
+fn add_segment(edit segments: List<Segment>, from: Point, to: Point) {
+  proved require is_short(from, to)
+
+  if from != to { segments.push(Segment { from, to }) }
+}
