@@ -1,0 +1,67 @@
+// An area's boundary as loose edges, which can be added, split and cancelled in any order.
+
+import ./grid { Point }
+
+// Which of an area's rings something came from. The outline is 0, and its holes follow.
+pub type RingId = Size
+
+pub data Edge {
+  low: Point,
+  high: Point,
+
+  // How many more times the boundary runs from `low` to `high` than back. So it's how much the
+  // winding number rises from below the edge to above it. West counts as above a vertical edge.
+  weight: Int,
+
+  // This is none for an edge that was added to close a cut.
+  ring: RingId?,
+} where low < high
+
+pub fn Edge.new(from: Point, to: Point, weight: Int = 1, ring: RingId? = none) -> Edge {
+  require from != to
+
+  if from < to {
+    Edge { low: from, high: to, weight, ring }
+  } else {
+    Edge { low: to, high: from, weight: -weight, ring }
+  }
+}
+
+// Positive if the point is to the left of the line from `from` to `to`, and 0 if it's on it.
+pub fn side(from: Point, to: Point, point: Point) -> i128 {
+  i128(to.x - from.x) * (point.y - from.y) - i128(to.y - from.y) * (point.x - from.x)
+}
+
+// Positive if the point is above the edge's line.
+pub fn Edge.side_of(self, point: Point) -> i128 { side(@low, @high, point) }
+
+// Whether each edge passes from one side of the other to its other side. Touching doesn't count.
+pub fn Edge.crosses(self, other: Edge) -> Bool { @separates(other) and other.separates(self) }
+
+fn Edge.separates(self, other: Edge) -> Bool {
+  @side_of(other.low).sign() * @side_of(other.high).sign() < 0
+}
+
+// Sweep order is by the low end, and then from the bottom edge up.
+fn is_before(a: Edge, b: Edge) -> Bool {
+  if a.low != b.low { return a.low < b.low }
+  turn = a.side_of(b.high)
+  if turn != 0 { turn > 0 } else { a.high < b.high }
+}
+
+// Puts edges in sweep order, adds up those that coincide, and drops those that cancel out. The
+// rings that had such edges are added to `flattened`.
+pub fn merge(take edges: List<Edge>, edit flattened: Set<RingId>) -> List<Edge> {
+  edges.sort_with(is_before)
+
+  var merged = List<Edge>()
+  for group in edges.chunks_by(edge => (edge.low, edge.high)) {
+    if group.size > 1 { flattened.extend(group.filter_map(edge => edge.ring)) }
+    weight = group.sum(edge => edge.weight)
+    if group.first_where(edge => edge.weight.sign() * weight > 0) is some(survivor) {
+      merged.push(Edge { ..survivor, weight })
+    }
+  }
+
+  merged
+}

@@ -1,0 +1,18 @@
+import ./samples { at }
+
+test "edges that only touch don't cross" {
+  edge = Edge(at(0, 0), at(4, 4))
+  expect edge.crosses(Edge(at(0, 4), at(4, 0)))
+  expect not edge.crosses(Edge(at(0, 4), each(at(2, 2), at(4, 4), at(1, 2), at(9, 6))))
+  expect not edge.crosses(Edge(at(1, 1), at(5, 5)))
+}
+
+test "edges that coincide are added up, and their rings are noted" {
+  a = at(0, 0)
+  b = at(1, 0)
+  c = at(0, 1)
+  var flattened = Set<RingId>()
+  given = [Edge(a, c, ring: 0), Edge(b, c, ring: 1), Edge(a, b, ring: 2), Edge(c, b, ring: 3)]
+  expect merge(copy given[..], edit flattened) == [Edge(a, b, ring: 2), Edge(a, c, ring: 0)]
+  expect flattened == Set.of([1, 3])
+}
