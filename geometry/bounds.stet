@@ -32,6 +32,15 @@ pub fn extent(points: [Point]) -> Extent {
   Bounds { west, south, east, north }
 }
 
+pub fn union(a: Extent, b: Extent) -> Extent {
+  Bounds {
+    west: min(a.west, b.west),
+    south: min(a.south, b.south),
+    east: max(a.east, b.east),
+    north: max(a.north, b.north),
+  }
+}
+
 // The narrowest box around the extents. It leaves out the widest band of longitudes that none of
 // them touches, and in a tie it doesn't reach across the date line.
 pub fn around(extents: [Extent]) -> Bounds? {
@@ -43,7 +52,7 @@ pub fn around(extents: [Extent]) -> Bounds? {
   }
 
   sorted = extents.sorted_by(piece => piece.west)
-  var whole: Bounds = try sorted.first()
+  var whole: Extent = try sorted.first()
   var gap_start: Longitude = 0, gap_end: Longitude = 0
   for at, piece in sorted {
     invariant gap_start <= gap_end and whole.west == sorted[0].west and whole.west <= whole.east
@@ -60,9 +69,7 @@ pub fn around(extents: [Extent]) -> Bounds? {
       gap_end = piece.west
     }
 
-    whole.east = max(whole.east, piece.east)
-    whole.south = min(whole.south, piece.south)
-    whole.north = max(whole.north, piece.north)
+    whole = union(whole, piece)
   }
 
   gap_at_date_line = full_turn - (whole.east - whole.west)

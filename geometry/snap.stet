@@ -1,0 +1,78 @@
+// Untangles edges without leaving the grid, by snap rounding (Hobby, 1999).
+//
+// Just rounding the point where two edges cross could make them cross others. So each end and each
+// rounded crossing is "hot", and an edge is bent through every hot point that some part of it would
+// round to. The fragments then either coincide, or meet only at their ends.
+
+import ./bounds { Extent }
+import ./box_tree { BoxTree }
+import ./edges { Edge, RingId }
+import ./grid { Grid, Point }
+
+// The rings whose edges cross are added to `crossed`.
+pub fn fragments(edges: [Edge], rounding: Grid, edit crossed: Set<RingId>) -> List<Edge> {
+  hot = hot_points(edges, rounding, edit crossed)
+  tree = BoxTree(hot.map(point => bounds.extent([point])))
+  margin = rounding.step / 2
+
+  var pieces = List<Edge>()
+  for edge in edges {
+    near = tree.search(extent => is_near(edge, extent, margin)).map(index => hot[index])
+    var stops = near.filter(point => enters_cell(edge, point, margin))
+    stops.sort_by(point => (point.x, if edge.high.y < edge.low.y { -point.y } else { point.y }))
+    for at in 1..stops.size {
+      pieces.push(Edge(stops[at - 1], stops[at], edge.weight, edge.ring))
+    }
+  }
+
+  pieces
+}
+
+fn hot_points(edges: [Edge], rounding: Grid, edit crossed: Set<RingId>) -> List<Point> {
+  tree = BoxTree(edges.map(edge => bounds.extent([edge.low, edge.high])))
+  var hot = Set<Point>()
+  for index, edge in edges {
+    hot.extend([edge.low, edge.high])
+    for other in tree.search(extent => is_near(edge, extent, 0)) {
+      if not edge.crosses(edges[other]) { continue }
+      if edge.ring is some(ring) { crossed.add(ring) }
+      if index < other { hot.add(rounding.round(crossing(edge, edges[other]))) }
+    }
+  }
+
+  hot.keys()
+}
+
+fn crossing(edge: Edge, other: Edge) -> Point {
+  before = other.side_of(edge.low).abs()
+  whole = before + other.side_of(edge.high).abs()
+  Point {
+    x: grid.between(edge.low.x, edge.high.x, before, whole),
+    y: grid.between(edge.low.y, edge.high.y, before, whole),
+  }
+}
+
+// Whether the box overlaps the edge's own, and would touch its line if it grew by the margin.
+fn is_near(edge: Edge, box: Extent, margin: Int) -> Bool {
+  if box.east < edge.low.x or box.west > edge.high.x { return false }
+  if box.north < min(edge.low.y, edge.high.y) or box.south > max(edge.low.y, edge.high.y) {
+    return false
+  }
+
+  is_rising = edge.high.y > edge.low.y
+  top = Point { x: if is_rising { box.west } else { box.east }, y: box.north }
+  bottom = Point { x: if is_rising { box.east } else { box.west }, y: box.south }
+  edge.side_of(top) >= -reach(edge, margin) and edge.side_of(bottom) <= reach(edge, margin)
+}
+
+// Whether the edge's line has a point that rounds to `center`. Halves round east and north, so the
+// cell has its southwest corner and not the other three.
+fn enters_cell(edge: Edge, center: Point, margin: Int) -> Bool {
+  offset = edge.side_of(center)
+  offset.abs() < reach(edge, margin) or (offset == reach(edge, margin) and edge.high.y < edge.low.y)
+}
+
+// The most that `side_of` changes if a point moves by the margin in both longitude and latitude.
+fn reach(edge: Edge, margin: Int) -> i128 {
+  i128(edge.high.x - edge.low.x + (edge.high.y - edge.low.y).abs()) * margin
+}

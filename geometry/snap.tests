@@ -1,0 +1,38 @@
+import ./samples { Corner, at, is_tangled, loose_edges, merged }
+
+fn snapped(ends: [(Corner, Corner)]) -> List<Edge> {
+  var crossed = Set<RingId>()
+  merged(fragments(loose_edges(ends), Grid(0), edit crossed))
+}
+
+test "edges that cross are bent through the nearest point of the grid" {
+  expect snapped([((0, 0), (3, 1)), ((0, 1), (3, 0))])
+    == merged(loose_edges([((0, 0), (2, 1)), ((2, 1), (3, 1)), ((0, 1), (2, 1)), ((2, 1), (3, 0))]))
+}
+
+test "a cell has only its southwest corner" {
+  falling = ((0, 1), (1, 0))
+  expect snapped([falling, ((1, 1), (3, 3))]).size == 3
+  expect snapped([falling, ((0, 0), (-3, -3))]).size == 2
+  expect snapped([((0, 0), (1, 1)), ((0, 1), (0, 3)), ((1, 0), (3, 0))]).size == 3
+}
+
+// How much more of the boundary arrives at a point than leaves it.
+fn surplus(given: [Edge], point: Point) -> Int {
+  given.sum(edge => if edge.high == point {
+    edge.weight
+  } else if edge.low == point {
+    -edge.weight
+  } else {
+    0
+  })
+}
+
+test "fragments are untangled, and still join the same ends" (ends: List<(Corner, Corner)>) {
+  pieces = snapped(ends)
+  given = loose_edges(ends)
+  expect not is_tangled(pieces)
+  for x in -3..=3 {
+    for y in -3..=3 { expect surplus(pieces, at(x, y)) == surplus(given, at(x, y)) }
+  }
+}
