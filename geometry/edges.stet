@@ -1,6 +1,6 @@
 // An area's boundary as loose edges, which can be added, split and cancelled in any order.
 
-import ./grid { Point }
+import ./grid { Point, half_turn }
 
 // Which of an area's rings something came from. The outline is 0, and its holes follow.
 pub type RingId = Size
@@ -26,6 +26,8 @@ pub fn Edge.new(from: Point, to: Point, weight: Int = 1, ring: RingId? = none) -
     Edge { low: to, high: from, weight: -weight, ring }
   }
 }
+
+pub fn Edge.is_on_date_line(self) -> Bool { @low.x == half_turn or @high.x == -half_turn }
 
 // Positive if the point is to the left of the line from `from` to `to`, and 0 if it's on it.
 pub fn side(from: Point, to: Point, point: Point) -> i128 {

@@ -12,6 +12,11 @@ pub fn loose_edges(ends: [(Corner, Corner)]) -> List<Edge> {
   ends.filter(((a, b)) => a != b).map(((a, b)) => Edge(at(a.0, a.1), at(b.0, b.1), ring: 0))
 }
 
+pub fn ring(corners: [(Int, Int)]) -> List<Edge> {
+  points = corners.map(((x, y)) => at(x, y))
+  List.filled_by(points.size, i => Edge(points[i], points[(i + 1) % points.size], ring: 0))
+}
+
 pub fn merged(take given: List<Edge>) -> List<Edge> {
   var flattened = Set<Size>()
   edges.merge(given, edit flattened)

@@ -1,0 +1,78 @@
+// Works out what ground a set of rings encloses, once they have been cut at the date line.
+
+import ./edges { Edge, RingId }
+import ./grid { Grid, Latitude, Point, half_turn }
+import ./snap
+import ./sweep
+
+// The rings that couldn't be kept as they were.
+pub data Damage { crossed: Set<RingId> = Set(), flattened: Set<RingId> = Set() }
+
+// Returns the boundary of the ground whose winding number passes `is_inside`, in sweep order. Its
+// edges meet only at their ends, and have a weight of 1 if the inside is above them, or else -1.
+// No ring may encircle a pole.
+pub fn boundary(
+  given: [Edge],
+  is_inside: fn(Int) -> Bool,
+  rounding: Grid,
+  edit damage: Damage,
+) -> List<Edge> {
+  var untangled = edges.merge(close_cuts(given), edit damage.flattened)
+  below = sweep.edges_below(untangled) else {
+    pieces = snap.fragments(untangled, rounding, edit damage.crossed)
+    untangled = edges.merge(pieces, edit damage.flattened)
+    sweep.edges_below(untangled) else panic("snap rounding leaves no tangles")
+  }
+
+  var kept = List<Edge>(), winding_above = List<Int>()
+  for index, edge in untangled {
+    under = if below[index] is some(other) { winding_above[other] } else { 0 }
+    over = under + edge.weight
+    winding_above.push(over)
+    if is_inside(over) != is_inside(under) {
+      kept.push(Edge { ..edge, weight: if is_inside(over) { 1 } else { -1 } })
+    } else if edge.ring is some(ring) {
+      damage.flattened.add(ring)
+    }
+  }
+
+  kept
+}
+
+// How much of the boundary runs north along each side of the map.
+data Flow { west: Int = 0, east: Int = 0 }
+
+// Joins up the loose ends on each side of the map. Edges that were given along the date line may be
+// on either side, so they're replaced too, and only their ends are kept.
+fn close_cuts(given: [Edge]) -> List<Edge> {
+  var closed = List<Edge>(), changes = Map<Latitude, Flow>()
+  for edge in given {
+    if edge.is_on_date_line() {
+      for end in [edge.low, edge.high] { _ = changes.get_or_insert(end.y, Flow {}) }
+      continue
+    }
+
+    closed.push(edge)
+    if edge.low.x == -half_turn {
+      changes.get_or_insert(edge.low.y, Flow {}).west -= edge.weight
+    }
+
+    if edge.high.x == half_turn {
+      changes.get_or_insert(edge.high.y, Flow {}).east += edge.weight
+    }
+  }
+
+  stops = changes.entry_list().sorted_by(stop => stop.key)
+  var flow = Flow {}
+  for at in 1..stops.size {
+    flow.west += stops[at - 1].value.west
+    flow.east += stops[at - 1].value.east
+    for (x, weight) in [(-half_turn, flow.west), (half_turn, flow.east)] {
+      if weight != 0 {
+        closed.push(Edge(Point { x, y: stops[at - 1].key }, Point { x, y: stops[at].key }, weight))
+      }
+    }
+  }
+
+  closed
+}
