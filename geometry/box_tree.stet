@@ -19,7 +19,11 @@ pub fn BoxTree.new(extents: [Extent]) -> BoxTree {
   tree
 }
 
+// allow(deep-input): each level halves the range.
 fn BoxTree.add_node(edit self, start: Size, end: Size) {
+  require start < end
+  decreases end - start
+
   var extent = @items[start].extent
   for item in @items[start..end] { extent = bounds.union(extent, item.extent) }
 

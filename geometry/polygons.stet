@@ -1,0 +1,82 @@
+// Turns a boundary into GeoJSON's polygons, with each hole in the piece that surrounds it.
+
+import ./dateline { is_short }
+import ./edges { Edge }
+import ./grid { Point, half_turn }
+import ./loops { Step }
+import ./sweep
+
+pub type Ring { pub readonly points: List<Point> }
+  claim @points.size >= 4 and @points[0] == @points[@points.size - 1]
+  claim every i in 1..@points.size { is_short(@points[i - 1], @points[i]) }
+
+pub type Polygon { pub readonly outline: Ring, pub readonly holes: List<Ring> }
+  claim shoelace(@outline.points) > 0
+  claim every hole in @holes { shoelace(hole.points) < 0 }
+
+// Twice a closed ring's area, which is positive if it runs counterclockwise.
+spec fn shoelace(points: [Point]) -> Int {
+  range_list(1, points.size).sum(i => points[i - 1].x * points[i].y - points[i].x * points[i - 1].y)
+}
+
+// The boundary is one that `regions.boundary` returned. Polygons and holes are in order of their
+// westernmost points.
+pub fn assemble(boundary: [Edge]) -> List<Polygon> {
+  below = sweep.edges_below(boundary) else panic("a boundary has no tangles")
+  var found = loops.link(boundary).map(steps => (first_edge(steps), steps))
+  found.sort_by(((first, _)) => first)
+
+  var polygons = List<Polygon>(), owners = List<Size?>.filled(boundary.size, none)
+  for (first, steps) in found {
+    ring = Ring(closed(steps))
+    area = ring.doubled_area()
+    var owner = polygons.size
+    if area > 0 {
+      polygons.push(Polygon { outline: ring, holes: [] })
+    } else if area < 0 {
+      // The ground just under a hole's first edge is its polygon's. So the next edge down is too,
+      // whether it's on the outline or on another hole, and its loop came earlier.
+      owner = below[first].map(edge => owners[edge] else panic("an earlier loop has an owner"))
+        else panic("a hole has ground under it")
+
+      polygons[owner].holes.push(ring)
+    } else {
+      panic("a loop that doesn't touch itself has an area")
+    }
+
+    for step in steps { owners[step.edge] = owner }
+  }
+
+  polygons
+}
+
+fn first_edge(steps: [Step]) -> Size {
+  steps.min_by(step => step.edge)?.edge else panic("a loop has steps")
+}
+
+// Starts at the westernmost corner, so that a ring is written the same wherever its input began.
+fn closed(steps: [Step]) -> List<Point> {
+  corners = steps.map(step => step.from)
+  start = corners.find_min_by(corner => corner) else panic("a loop has steps")
+  corners[start..] + corners[..start + 1]
+}
+
+// Every edge is part of a segment or runs along the date line, so only a bug could make one jump.
+fn Ring.new(take points: List<Point>) -> Ring {
+  proved require points.size > 0 and points[0] == points[points.size - 1]
+  require points.size >= 4
+  require every i in 1..points.size { (points[i].x - points[i - 1].x).abs() <= half_turn }
+
+  Ring { points }
+}
+
+fn Ring.doubled_area(self) -> i128 {
+  claim result == shoelace(@points)
+
+  var total: i128 = 0
+  for i in 1..@points.size {
+    total += i128(@points[i - 1].x) * @points[i].y - i128(@points[i].x) * @points[i - 1].y
+  }
+
+  total
+}
