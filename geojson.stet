@@ -3,14 +3,16 @@
 import json
 import ./geometry/bounds { Extent }
 import ./geometry/grid { Longitude, Point, add_degrees }
+import ./geometry/polygons { Polygon }
 import ./geometry/routes { Line }
 
-pub type Geometry = points(List<Point>) | lines(List<Line>)
+pub type Geometry = points(List<Point>) | lines(List<Line>) | polygons(List<Polygon>)
 
 pub fn Geometry.extents(self) -> List<Extent> {
   match self {
     :points(points) => points.map(point => bounds.extent([point]))
     :lines(lines) => lines.map(line => bounds.extent(line.points))
+    :polygons(polygons) => polygons.map(polygon => bounds.extent(polygon.outline.points))
   }
 }
 
@@ -24,6 +26,7 @@ pub fn add_feature(edit out: Text, id: Text?, properties: Map<Text, Text>, geome
   match geometry {
     :points(points) => add_geometry(edit out, "Point", points, add_point)
     :lines(lines) => add_geometry(edit out, "LineString", lines, add_line)
+    :polygons(polygons) => add_geometry(edit out, "Polygon", polygons, add_polygon)
   }
 
   members = properties.map((name, value) => "{json.quote(name)}:{value}")
@@ -72,6 +75,17 @@ fn add_list<T>(edit out: Text, items: [T], add_item: fn(edit Text, T)) {
   for index, item in items {
     if index > 0 { out.push(',') }
     add_item(edit out, item)
+  }
+
+  out.push(']')
+}
+
+fn add_polygon(edit out: Text, polygon: Polygon) {
+  out.push('[')
+  add_list(edit out, polygon.outline.points, add_point)
+  for hole in polygon.holes {
+    out.push(',')
+    add_list(edit out, hole.points, add_point)
   }
 
   out.push(']')

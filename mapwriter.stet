@@ -5,10 +5,12 @@ pub module
 
 import json { Json }
 import ./geojson { Geometry }
+import ./geometry/areas as area_drawing
 import ./geometry/bounds { Extent }
 import ./geometry/dateline { Vertex }
 import ./geometry/grid { Grid, Point }
-import ./geometry/routes as lines { Line }
+import ./geometry/polygons { Polygon }
+import ./geometry/routes as route_drawing { Line }
 import ./problems
 
 // How many decimal places to write, from 0 to 12. Six is about 10 cm.
@@ -25,7 +27,11 @@ pub data Position { longitude: F64, latitude: F64 }
 
 pub fn at(longitude: F64, latitude: F64) -> Position { Position { longitude, latitude } }
 
-type Shape = points(List<Position>) | routes(List<List<Position>>)
+// A ring may run in either direction, and needn't repeat its first position at the end. Like a
+// route, it goes the short way round from each position to the next.
+pub data Area { outline: List<Position> }
+
+type Shape = points(List<Position>) | routes(List<List<Position>>) | areas(List<Area>)
 
 // A shape and its properties. The id and the properties' values are kept as JSON.
 pub type Feature { shape: Shape, id: Text? = none, properties: Map<Text, Text> = Map() }
@@ -40,6 +46,11 @@ pub fn route(take positions: List<Position>) -> Feature { routes([positions]) }
 
 // Several routes that share their properties.
 pub fn routes(take parts: List<List<Position>>) -> Feature { Feature { shape: :routes(parts) } }
+
+pub fn area(take outline: List<Position>) -> Feature { areas([Area { outline }]) }
+
+// Several areas that share their properties. Each is drawn by itself, even if they overlap.
+pub fn areas(take parts: List<Area>) -> Feature { Feature { shape: :areas(parts) } }
 
 // Sets a property to anything that can be written as JSON, replacing any earlier value.
 pub fn Feature.with_property<T: Json>(take self, name: Str, value: T) -> Feature {
@@ -71,16 +82,15 @@ pub fn write(features: [Feature], precision: Precision) -> Written fails Refusal
 
 fn draw(shape: Shape, feature: Size, rounding: Grid, edit report: List<Collapse>) -> Geometry {
   match shape {
-    :points(positions) => :points(List.filled_by(positions.size, part => {
+    :points(positions) => :points(indexes(positions).map(part => {
       rounding.round(read_position(positions[part], Place { feature, part }, 0))
     }))
-    :routes(parts) => :lines(
-      List
-        .filled_by(parts.size, part => {
-          draw_route(parts[part], Place { feature, part }, rounding, edit report)
-        })
-        .join([])
-    )
+    :routes(parts) => :lines(indexes(parts).flat_map(part => {
+      draw_route(parts[part], Place { feature, part }, rounding, edit report)
+    }))
+    :areas(parts) => :polygons(indexes(parts).flat_map(part => {
+      draw_area(parts[part], Place { feature, part }, rounding, edit report)
+    }))
   }
 }
 
@@ -100,11 +110,21 @@ fn draw_route(
     report.push(Collapse { place, kind: :merged_points(path.merged) })
   }
 
-  lines.join(path.segments)
+  route_drawing.join(path.segments)
+}
+
+fn draw_area(
+  given: Area,
+  place: Place,
+  rounding: Grid,
+  edit report: List<Collapse>,
+) -> List<Polygon> {
+  outline = dateline.follow_ring(read_vertices(given.outline, place), rounding)
+  area_drawing.draw(outline, place, rounding, edit report)
 }
 
 fn read_vertices(positions: [Position], place: Place) -> List<Vertex> {
-  List.filled_by(positions.size, index => Vertex {
+  indexes(positions).map(index => Vertex {
     point: read_position(positions[index], place, index),
     given_longitude: positions[index].longitude,
   })
@@ -115,3 +135,5 @@ fn read_position(position: Position, place: Place, index: Size) -> Point {
   y = grid.latitude(position.latitude) else fail Refusal { place, reason: :bad_latitude(index) }
   Point { x, y }
 }
+
+fn indexes<T>(items: [T]) -> List<Size> { List.filled_by(items.size, index => index) }

@@ -14,7 +14,7 @@ pub Place is Shown {
 pub data Refusal { place: Place, reason: Reason }
 
 // The number is the index of the position in its route or ring, and is 0 for a point.
-pub type Reason = bad_longitude(Size) | bad_latitude(Size)
+pub type Reason = bad_longitude(Size) | bad_latitude(Size) | encircles_pole
 
 pub Refusal is Shown {
   fn text(self) -> Text {
@@ -22,6 +22,9 @@ pub Refusal is Shown {
       :bad_longitude(index) => "the longitude of position {index} isn't a finite number"
       :bad_latitude(index) =>
         "the latitude of position {index} isn't from -90 to 90 (longitude comes first)"
+      :encircles_pole => "the ring goes all the way round in longitude, so it encircles a pole, "
+        + "and either side of it could be the inside. Split the area into sectors that meet at the "
+        + "pole. If it isn't meant to go round, add positions to any edge that spans over 180 degrees"
     }
 
     "{@place}: {explanation}"
@@ -35,14 +38,23 @@ pub type CollapseKind =
   // This many positions were left out, as each rounds to the same point as the one before it.
   | merged_points(Size)
 
-  // It was left out, as the route has no length.
+  // It was left out, as the route has no length, or the ring or area encloses nothing.
   | vanished
+
+  // Part of the ring was left out, as it has no width, or doesn't divide the inside from the
+  // outside. That happens to a thin spike, inlet or neck.
+  | flattened
+
+  // The ring crossed itself, as given or once rounded, and was redrawn without the crossing.
+  | crossed
 
 pub Collapse is Shown {
   fn text(self) -> Text {
     explanation = match @kind {
       :merged_points(count) => "{count.with_noun("position", "positions")} merged with a neighbor"
       :vanished => "left out, as nothing remains of it at this precision"
+      :flattened => "part of the ring was left out, as it has no width or is overlapped"
+      :crossed => "the ring was redrawn where edges crossed"
     }
 
     "{@place}: {explanation}"

@@ -23,6 +23,9 @@ pub data Path {
 
   // How many positions were rounded onto the one before them, which was somewhere else.
   merged: Size = 0,
+
+  // Crossings of the date line eastward, less those westward.
+  laps: Int = 0,
 }
 
 pub fn follow(vertices: [Vertex], rounding: Grid) -> Path {
@@ -31,6 +34,7 @@ pub fn follow(vertices: [Vertex], rounding: Grid) -> Path {
     from = vertices[index - 1]
     to = vertices[index]
     laps = crossings(from, to)
+    path.laps += laps
     size_before = path.segments.size
     add_cut(edit path.segments, from.point, to.point, laps, rounding)
 
@@ -39,6 +43,11 @@ pub fn follow(vertices: [Vertex], rounding: Grid) -> Path {
   }
 
   path
+}
+
+// A ring may repeat its first vertex at the end, but doesn't have to.
+pub fn follow_ring(vertices: [Vertex], rounding: Grid) -> Path {
+  follow(vertices + vertices.first_items(1), rounding)
 }
 
 // 1 for crossing the date line eastward, -1 for westward, and 0 for not crossing it.

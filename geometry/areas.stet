@@ -1,0 +1,75 @@
+// Turns an area's rings into polygons, and says what became of each ring.
+
+import ../problems { Collapse, CollapseKind, Place, Refusal }
+import ./dateline { Path }
+import ./edges { Edge, RingId }
+import ./grid { Grid, Latitude }
+import ./polygons { Polygon }
+import ./regions { Damage }
+
+pub fn draw(
+  outline: Path,
+  place: Place,
+  rounding: Grid,
+  edit report: List<Collapse>,
+) -> List<Polygon> fails Refusal {
+  claim fails == (outline.laps != 0)
+  claim if succeeds and result.is_empty() { report.has(Collapse { place, kind: :vanished }) }
+
+  // Such a ring divides the globe in two, and nothing says which half is meant.
+  if outline.laps != 0 { fail Refusal { place, reason: :encircles_pole } }
+
+  var damage = Damage {}
+  boundary = enclosed_by(outline, 0, rounding, edit damage)
+  drawn = polygons.assemble(boundary)
+  if drawn.is_empty() {
+    report.push(Collapse { place, kind: :vanished })
+    return drawn
+  }
+
+  for kind in changes(outline, 0, damage, date_line_runs(boundary)) {
+    report.push(Collapse { place, kind })
+  }
+
+  drawn
+}
+
+// The boundary of everything that a ring goes around, in either direction.
+fn enclosed_by(path: Path, ring: RingId, rounding: Grid, edit damage: Damage) -> List<Edge> {
+  given = path.segments.map(segment => Edge(segment.from, segment.to, ring: ring))
+  regions.boundary(given, winding => winding != 0, rounding, edit damage)
+}
+
+// What happened to a ring that was written.
+fn changes(path: Path, ring: RingId, damage: Damage, runs: [Run]) -> List<CollapseKind> {
+  var kinds = List<CollapseKind>()
+  if path.merged > 0 { kinds.push(:merged_points(path.merged)) }
+  if damage.crossed.has(ring) { kinds.push(:crossed) }
+  if damage.flattened.has(ring) or lost_along_date_line(path, runs) { kinds.push(:flattened) }
+  kinds
+}
+
+// An unbroken stretch of the date line that's on the written boundary, on either side of the map.
+data Run { south: Latitude, north: Latitude }
+
+fn date_line_runs(boundary: [Edge]) -> List<Run> {
+  var runs = List<Run>()
+  for edge in boundary.filter(edge => edge.is_on_date_line()).sorted_by(edge => edge.low.y) {
+    if edit runs.last() is some(run) and edge.low.y <= run.north {
+      run.north = max(run.north, edge.high.y)
+    } else {
+      runs.push(Run { south: edge.low.y, north: edge.high.y })
+    }
+  }
+
+  runs
+}
+
+// Segments along the date line are replaced when the cuts are closed, so Damage doesn't cover them.
+fn lost_along_date_line(path: Path, runs: [Run]) -> Bool {
+  path.segments.any(segment => {
+    if not segment.is_on_date_line() { return false }
+    at = runs.partition_point(run => run.north < max(segment.from.y, segment.to.y))
+    at == runs.size or runs[at].south > min(segment.from.y, segment.to.y)
+  })
+}
