@@ -29,7 +29,7 @@ pub fn at(longitude: F64, latitude: F64) -> Position { Position { longitude, lat
 
 // A ring may run in either direction, and needn't repeat its first position at the end. Like a
 // route, it goes the short way round from each position to the next.
-pub data Area { outline: List<Position> }
+pub data Area { outline: List<Position>, holes: List<List<Position>> = [] }
 
 type Shape = points(List<Position>) | routes(List<List<Position>>) | areas(List<Area>)
 
@@ -47,7 +47,9 @@ pub fn route(take positions: List<Position>) -> Feature { routes([positions]) }
 // Several routes that share their properties.
 pub fn routes(take parts: List<List<Position>>) -> Feature { Feature { shape: :routes(parts) } }
 
-pub fn area(take outline: List<Position>) -> Feature { areas([Area { outline }]) }
+pub fn area(take outline: List<Position>, take holes: List<List<Position>> = []) -> Feature {
+  areas([Area { outline, holes }])
+}
 
 // Several areas that share their properties. Each is drawn by itself, even if they overlap.
 pub fn areas(take parts: List<Area>) -> Feature { Feature { shape: :areas(parts) } }
@@ -120,7 +122,11 @@ fn draw_area(
   edit report: List<Collapse>,
 ) -> List<Polygon> {
   outline = dateline.follow_ring(read_vertices(given.outline, place), rounding)
-  area_drawing.draw(outline, place, rounding, edit report)
+  holes = indexes(given.holes).map(hole => {
+    dateline.follow_ring(read_vertices(given.holes[hole], Place { ..place, hole }), rounding)
+  })
+
+  area_drawing.draw([outline] + holes, place, rounding, edit report)
 }
 
 fn read_vertices(positions: [Position], place: Place) -> List<Vertex> {

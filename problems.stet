@@ -4,6 +4,9 @@
 // feature's points, routes or areas, and `hole` is none unless it's one of an area's holes.
 pub data Place { feature: Size, part: Size = 0, hole: Size? = none }
 
+// An area's outline is ring 0, and its holes follow.
+internal fn Place.of_ring(self, ring: Size) -> Place { Place { ..self, hole: Size.of(ring - 1) } }
+
 pub Place is Shown {
   fn text(self) -> Text {
     "feature {@feature}, part {@part}" + (@hole.map(hole => ", hole {hole}") else "")
@@ -45,8 +48,12 @@ pub type CollapseKind =
   // outside. That happens to a thin spike, inlet or neck.
   | flattened
 
-  // The ring crossed itself, as given or once rounded, and was redrawn without the crossing.
+  // The ring crossed itself or another, as given or once rounded, and was redrawn so as not to.
   | crossed
+
+  // The hole isn't written as a ring, as none of its edges is inside the area. It's outside the
+  // outline, or within other holes.
+  | outside
 
 pub Collapse is Shown {
   fn text(self) -> Text {
@@ -55,6 +62,7 @@ pub Collapse is Shown {
       :vanished => "left out, as nothing remains of it at this precision"
       :flattened => "part of the ring was left out, as it has no width or is overlapped"
       :crossed => "the ring was redrawn where edges crossed"
+      :outside => "left out, as it's outside the outline or within other holes"
     }
 
     "{@place}: {explanation}"

@@ -7,31 +7,61 @@ import ./grid { Grid, Latitude }
 import ./polygons { Polygon }
 import ./regions { Damage }
 
+// The first ring is the outline, and the rest are holes.
 pub fn draw(
-  outline: Path,
+  rings: [Path],
   place: Place,
   rounding: Grid,
   edit report: List<Collapse>,
 ) -> List<Polygon> fails Refusal {
-  claim fails == (outline.laps != 0)
+  require rings.size > 0
+  claim fails == rings.any(ring => ring.laps != 0)
   claim if succeeds and result.is_empty() { report.has(Collapse { place, kind: :vanished }) }
 
   // Such a ring divides the globe in two, and nothing says which half is meant.
-  if outline.laps != 0 { fail Refusal { place, reason: :encircles_pole } }
+  if rings.find_where(ring => ring.laps != 0) is some(ring) {
+    fail Refusal { place: place.of_ring(ring), reason: :encircles_pole }
+  }
 
+  // Each ring is resolved alone first, so that its direction no longer matters.
   var damage = Damage {}
-  boundary = enclosed_by(outline, 0, rounding, edit damage)
+  enclosed =
+    List.filled_by(rings.size, ring => enclosed_by(rings[ring], ring, rounding, edit damage))
+  boundary = subtract(enclosed[0], enclosed[1..], rounding, edit damage)
   drawn = polygons.assemble(boundary)
   if drawn.is_empty() {
     report.push(Collapse { place, kind: :vanished })
     return drawn
   }
 
-  for kind in changes(outline, 0, damage, date_line_runs(boundary)) {
-    report.push(Collapse { place, kind })
+  runs = date_line_runs(boundary)
+  written = Set.of(boundary.filter_map(edge => edge.ring))
+  for ring, path in rings {
+    kinds: List<CollapseKind> = if enclosed[ring].is_empty() {
+      [:vanished]
+    } else if ring > 0 and not written.has(ring) {
+      [:outside]
+    } else {
+      changes(path, ring, damage, runs)
+    }
+
+    for kind in kinds { report.push(Collapse { place: place.of_ring(ring), kind }) }
   }
 
   drawn
+}
+
+// Everything has been cut by now, so a hole that crosses the date line becomes a notch in each
+// piece.
+fn subtract(
+  outline: [Edge],
+  holes: [List<Edge>],
+  rounding: Grid,
+  edit damage: Damage,
+) -> List<Edge> {
+  if holes.is_empty() { return copy outline }
+  reversed = holes.flat_map(hole => hole.map(edge => Edge { ..edge, weight: -edge.weight }))
+  regions.boundary(outline + reversed, winding => winding > 0, rounding, edit damage)
 }
 
 // The boundary of everything that a ring goes around, in either direction.

@@ -1,0 +1,88 @@
+import mapwriter { Feature, Place, Refusal, area, write }
+import ./helpers { drawn, kinds, path }
+
+const west_piece = "[[170,0],[180,0],[180,9],[170,9],[170,0]]"
+const east_piece = "[[-180,0],[-170,0],[-170,9],[-180,9],[-180,0]]"
+
+fn pacific(holes: [Str]) -> Feature { area(path("170 0, -170 0, -170 9, 170 9"), holes.map(path)) }
+
+fn square(holes: [Str]) -> Feature { area(path("0 0, 9 0, 9 9, 0 9"), holes.map(path)) }
+
+test "a hole is clockwise, however it's given" {
+  feature = square([each("1 1, 4 1, 1 4", "4 1, 1 1, 1 4, 4 1", "361 1, 364 1, 361 4")])
+  expect drawn(feature) == "Polygon [[[0,0],[9,0],[9,9],[0,9],[0,0]],[[1,1],[1,4],[4,1],[1,1]]]"
+  expect kinds(feature) == ""
+}
+
+test "each hole goes to the piece that surrounds it" {
+  feature = pacific(["171 1, 172 1, 171 2", "-172 1, -171 1, -171 2"])
+  expect drawn(feature)
+    == "MultiPolygon [[{east_piece},[[-172,1],[-171,2],[-171,1],[-172,1]]],"
+      + "[{west_piece},[[171,1],[171,2],[172,1],[171,1]]]]"
+}
+
+test "a hole across the date line becomes a notch in each piece" {
+  feature = pacific(["178 4, -178 4, -178 6, 178 6"])
+  expect kinds(feature) == ""
+  expect drawn(feature)
+    == "MultiPolygon ["
+      + "[[[-180,0],[-170,0],[-170,9],[-180,9],[-180,6],[-178,6],[-178,4],[-180,4],[-180,0]]],"
+      + "[[[170,0],[180,0],[180,4],[178,4],[178,6],[180,6],[180,9],[170,9],[170,0]]]]"
+}
+
+test "a hole that touches the date line at a point stays a hole" {
+  feature = pacific(["178 4, {each(180, -180)} 5, 178 6"])
+  expect kinds(feature) == ""
+  expect drawn(feature)
+    .ends_with("[180,5],[180,9],[170,9],[170,0]],[[178,4],[178,6],[180,5],[178,4]]]]")
+}
+
+test "a hole that rounds to nothing is reported" {
+  feature = square(["1 1, 4 1, 1 4", "5 5, 5.1 5, 5 5.1"])
+  expect drawn(feature, 0) == drawn(square(["1 1, 4 1, 1 4"]))
+  expect kinds(feature, 0) == "hole 1 vanished"
+}
+
+test "a hole that isn't in the area is reported, and isn't drawn as ground" {
+  feature = square(["1 1, 8 1, 1 8", each("20 0, 24 0, 20 4", "2 2, 2 3, 3 2")])
+  expect drawn(feature) == drawn(square(["1 1, 8 1, 1 8"]))
+  expect kinds(feature) == "hole 1 outside"
+}
+
+test "a wall that rounds to nothing opens the hole" {
+  feature = square(["3 0.1, 6 0.1, 3 3"])
+  expect drawn(feature, 0) == "Polygon [[[0,0],[3,0],[3,3],[6,0],[9,0],[9,9],[0,9],[0,0]]]"
+  expect kinds(feature, 0) == "flattened, hole 0 flattened"
+}
+
+test "so does a wall along the date line" {
+  feature = area(path("170 0, 180 0, 180 9, 170 9"), [path("179.9 3, 179.9 6, 175 3")])
+  expect kinds(feature, 0) == "flattened, hole 0 flattened" and kinds(feature, 1) == ""
+}
+
+test "a hole that sticks out only takes ground away" {
+  feature = square(["7 7, 12 7, 12 12, 7 12"])
+  expect drawn(feature) == "Polygon [[[0,0],[9,0],[9,7],[7,7],[7,9],[0,9],[0,0]]]"
+  expect kinds(feature) == "crossed, flattened, hole 0 crossed, hole 0 flattened"
+}
+
+test "an area vanishes if its hole rounds to its outline" {
+  feature = square(["0.1 0.1, 8.9 0.1, 8.9 8.9, 0.1 8.9"])
+  expect drawn(feature, 0) == "null" and kinds(feature, 0) == "vanished"
+}
+
+test "a hole isn't drawn if its outline vanishes" {
+  expect drawn(area(path("0 0, 1 1"), [path("1 1, 4 1, 1 4")])) == "null"
+}
+
+test "a refusal names the hole" {
+  expect write([square(["1 1, 4 1, 1 4", "0 5, 120 5, 240 5"])], 6) fails Refusal {
+    place: Place { hole: 1, .. },
+    reason: :encircles_pole,
+  }
+
+  expect write([square(["1 1, 4 91, 1 4"])], 6) fails Refusal {
+    place: Place { hole: 0, .. },
+    reason: :bad_latitude(1),
+  }
+}
