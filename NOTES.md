@@ -18,3 +18,24 @@
 5. Nothing collapses without being in the report.
 6. An area that encircles a pole is refused, with an explanation.
 7. A bounding box holds everything that it's written for.
+
+## Other rules
+- A coordinate is rounded as the decimal that it prints as, so 1.005 is a half and becomes 1.01.
+- The precision stops at 12 places, since an F64 is good for 15 digits and a longitude uses three.
+- A segment of exactly 180 degrees goes east if the given longitude rises, and otherwise west.
+- A point keeps the sign of 180 or -180. In a route or a ring, it takes the side of its piece.
+- Positions are rounded before cutting, so a shape that rounds back to the date line isn't cut.
+  Nothing is reported for that.
+- A geometry with one piece is a Point, LineString or Polygon, whichever call made it. One with
+  several is the Multi type, and one with none is null and has no bounding box.
+- A route or a ring with too few positions is reported as vanished, and isn't refused. A position
+  that's repeated exactly is dropped without a report. An area that vanishes gets just one entry.
+- A ring starts at its westernmost point, or the southernmost of those. An area's pieces and holes
+  are in the same order.
+- If an area's rings cross, or a corner lies on an edge, then all its edges that pass within half a
+  step of a corner are bent through it. Its border may then differ from a neighbor's by that much.
+- The parts of `areas` aren't merged or checked against each other.
+- A bounding box reaches across the date line, with west greater than east, whenever that makes it
+  narrower, even if none of its shapes crosses.
+- Properties keep their order and aren't rounded. Setting one again replaces it. A float that isn't
+  finite is written as a string, such as "NaN".
