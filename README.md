@@ -4,10 +4,10 @@ A Stet package that writes points, routes and areas as GeoJSON (RFC 7946). It cu
 date line, puts each hole in the right piece, orients rings, rounds coordinates consistently, adds
 bounding boxes and reports whatever collapsed.
 
-Add it to your project with `stet add PATH/TO/mapwriter maps/mapwriter`, and then:
+Add it to your project with `stet add PATH/TO/mapwriter local/mapwriter`, and then:
 
 ```stet
-import maps/mapwriter { at, route }
+import local/mapwriter { at, route }
 
 fn main() {
   flight = route([at(170.0, 0.0), at(-160.0, 10.0)]).with_property("name", "Pacific")
