@@ -1,6 +1,6 @@
 import json { Json }
-import mapwriter { Place, Refusal, at, point, points, write }
-import ./helpers { drawn, member }
+import mapwriter { Place, Refusal, area, at, point, points, route, write }
+import ./helpers { drawn, member, path }
 
 test "a collection has a line for each feature" {
   suva = point(at(178.4419, -18.1416)).with_id("SUV").with_property("name", "Suva")
@@ -26,6 +26,19 @@ test "a box reaches across the date line if that makes it narrower" {
   fiji = [at(177.0, -20.0), at(-178.0, -16.0)]
   expect member(points(fiji), "bbox") == "[177,-20,-178,-16]"
   expect json.parse(write(fiji.map(point), 6).geojson).at("bbox").json() == "[177,-20,-178,-16]"
+}
+
+test "a box holds all of a feature's points, and the collection's holds every feature" {
+  cities = points(path("0 0, 1 1, -5 2, 3 -7, 9 4, 2 8"))
+  expect member(cities, "bbox") == "[-5,-7,9,8]"
+
+  features = [
+    point(at(1.0, 1.0)),
+    cities,
+    route(path("0 0, 20 -30")),
+    area(path("0 0, -40 0, 0 50")),
+  ]
+  expect json.parse(write(features, 6).geojson).at("bbox").json() == "[-40,-30,20,50]"
 }
 
 data Depth is Json { meters: F64, surveys: List<Int> }
@@ -64,4 +77,6 @@ test "a position that isn't on the globe is refused" {
 
   expect "{Refusal { place, reason: :bad_latitude(0) }}"
     == "feature 1, part 1: the latitude of position 0 isn't from -90 to 90 (longitude comes first)"
+  expect "{Refusal { place, reason: :bad_longitude(4) }}"
+    == "feature 1, part 1: the longitude of position 4 isn't a finite number"
 }
