@@ -1,7 +1,7 @@
 // A plain model of what shapes mean, in floats, which shares nothing with the writer.
 
 import json
-import mapwriter { Position, at }
+import mapwriter { Position, Precision, at }
 
 pub type Ring = List<Position>
 
@@ -17,7 +17,11 @@ pub fn pieces<T: Owned>(geometry: Str, read_piece: fn(json.Node) -> T fails json
 }
 
 pub fn read_positions(node: json.Node) -> List<Position> fails json.Error {
-  node.list(f: pair => at(pair.item(0).float(), pair.item(1).float()))
+  node.list(f: read_position)
+}
+
+pub fn read_position(node: json.Node) -> Position fails json.Error {
+  at(node.item(0).float(), node.item(1).float())
 }
 
 pub fn pairs(line: [Position]) -> List<(Position, Position)> {
@@ -39,6 +43,22 @@ pub fn unwrapped(line: [Position]) -> List<Position> {
   }
 
   moved
+}
+
+pub fn goes_round(ring: Ring) -> Bool { unwrapped(ring).last() != ring.first() }
+
+// Whole units of the last place, so that the checks of a ring's shape are exact.
+pub fn exact(position: Position) -> (i128, i128) {
+  units = [position.longitude, position.latitude].map(degrees => {
+    (degrees * 1e12).round().to_int() else panic("not finite")
+  })
+
+  (units[0], units[1])
+}
+
+pub fn exact_turn(a: Position, b: Position, c: Position) -> i128 {
+  ((ax, ay), (bx, by), (cx, cy)) = (exact(a), exact(b), exact(c))
+  (bx - ax) * (cy - ay) - (by - ay) * (cx - ax)
 }
 
 // Positive if the point is to the left of the line from a to b.
@@ -82,4 +102,55 @@ pub fn bbox_holds(bbox: [F64], point: Position) -> Bool {
   x = point.longitude
   south <= point.latitude <= north
     and if west <= east { west <= x <= east } else { x >= west or x <= east }
+}
+
+// Halves go east and north. This is exact for positions that are multiples of an eighth.
+pub fn rounded(position: Position, precision: Precision) -> Position {
+  scale = F64(10.pow(precision))
+  at(
+    (position.longitude * scale + 0.5).floor() / scale,
+    (position.latitude * scale + 0.5).floor() / scale,
+  )
+}
+
+pub fn is_on_grid(position: Position, precision: Precision) -> Bool {
+  [position.longitude, position.latitude].all(
+    degrees => degrees.to_fixed(precision).to_float() == degrees
+  )
+}
+
+// The same place, with a longitude from -180 to 180. Those two are left as they are.
+pub fn wrapped(position: Position) -> Position {
+  x = position.longitude
+  at(if x.abs() <= 180.0 { x } else { (x + 180.0).floor_mod(360.0) - 180.0 }, position.latitude)
+}
+
+// Tries every pair of the lines' longitudes, and returns all the narrowest boxes that hold them.
+pub fn narrowest_boxes(lines: [List<Position>]) -> List<List<F64>> {
+  latitudes = lines.join([]).map(point => point.latitude).sorted_by(y => y)
+  [south, ..] = latitudes else return []
+  north = latitudes[latitudes.size - 1]
+  spans = lines.map(line => {
+    longitudes = line.map(point => point.longitude).sorted_by(x => x)
+    (longitudes[0], longitudes[longitudes.size - 1])
+  })
+
+  var boxes = List<List<F64>>()
+  for (west, _) in spans {
+    for (_, east) in spans {
+      holds_all = spans.all(((start, end)) => {
+        if west <= east { west <= start and end <= east } else { west <= start or end <= east }
+      })
+
+      if holds_all { boxes.push([west, south, east, north]) }
+    }
+  }
+
+  least = boxes.map(box => width(box)).min()
+  boxes.filter(box => width(box) == least)
+}
+
+fn width(box: [F64]) -> i128 {
+  (west, east) = exact(at(box[0], box[2]))
+  east - west + if west > east { 360_000_000_000_000 } else { 0 }
 }

@@ -1,42 +1,13 @@
 // Scribbles around the date line, checked against the model by reading the text that's written.
-// Their corners are on a small lattice, so they often cross, touch, overlap and collapse.
 
 import json
 import mapwriter { Feature, Position, Precision, Refusal, area, at, route, write }
-import random { Rng }
+import random
 import ./helpers { member, report }
-import ./model { Ring, bbox_holds, copies, is_near, pairs, turn, unwrapped, winding }
-
-// The lattice is 25 points wide and is centered on the date line. The widest is the whole world.
-data Setting { spacing: F64, precision: Precision }
-
-fn pick_setting(edit rng: Rng) -> Setting {
-  spacings = [0.125, 0.5, 1.0, 2.25, 15.0]
-  precisions: [Precision; 5] = [0, 0, 1, 6, 12]
-  Setting { spacing: spacings[rng.below(5)], precision: precisions[rng.below(5)] }
+import ./model {
+  Ring, bbox_holds, copies, exact, exact_turn, goes_round, is_near, pairs, turn, unwrapped, winding,
 }
-
-fn Setting.step(self) -> F64 { 10.0.powi(-@precision) }
-
-fn Setting.position(self, across: F64, up: F64) -> Position {
-  at(180.0 + across * @spacing, up * min(@spacing, 7.5))
-}
-
-// Its corners are within `reach` of some point of the lattice, and favor the date line.
-fn Setting.scribble(self, edit rng: Rng, reach: Int) -> List<Position> {
-  (x, y) = (offset(edit rng, 12 - reach), offset(edit rng, 12 - reach))
-  List.filled_by(3 + rng.below(min(reach, 8)), _ => {
-    across = if x.abs() <= reach and rng.chance(0.15) { 0 } else { x + offset(edit rng, reach) }
-    @position(F64(across), F64(y + offset(edit rng, reach)))
-  })
-}
-
-fn offset(edit rng: Rng, reach: Int) -> Int { rng.below(2 * reach + 1) - reach }
-
-fn Setting.closed_scribble(self, edit rng: Rng, reach: Int) -> Ring {
-  corners = @scribble(edit rng, reach)
-  corners + [corners[0]]
-}
+import ./scribbles { pick_setting }
 
 fn expect_no_jumps(feature: Feature, precision: Precision, lines: [List<Position>]) {
   if lines.is_empty() { return }
@@ -46,20 +17,6 @@ fn expect_no_jumps(feature: Feature, precision: Precision, lines: [List<Position
     expect line.all(point => point.longitude.abs() <= 180.0 and bbox_holds(bbox, point))
     expect pairs(line).all(((a, b)) => a != b and (a.longitude - b.longitude).abs() <= 180.0)
   }
-}
-
-// Whole units of the last place, so that the checks of a ring's shape are exact.
-fn exact(position: Position) -> (i128, i128) {
-  units = [position.longitude, position.latitude].map(degrees => {
-    (degrees * 1e12).round().to_int() else panic("not finite")
-  })
-
-  (units[0], units[1])
-}
-
-fn exact_turn(a: Position, b: Position, c: Position) -> i128 {
-  ((ax, ay), (bx, by), (cx, cy)) = (exact(a), exact(b), exact(c))
-  (bx - ax) * (cy - ay) - (by - ay) * (cx - ax)
 }
 
 fn expect_valid(polygons: [List<Ring>]) {
@@ -85,8 +42,6 @@ fn expect_valid(polygons: [List<Ring>]) {
     })
   }
 }
-
-fn goes_round(ring: Ring) -> Bool { unwrapped(ring).last() != ring.first() }
 
 fn surrounds(ring: Ring, point: Position) -> Bool {
   flat = unwrapped(ring)
