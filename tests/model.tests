@@ -85,6 +85,11 @@ pub fn copies(point: Position) -> List<Position> {
   List.filled_by(11, lap => at(point.longitude + 360.0 * F64(lap - 5), point.latitude))
 }
 
+pub fn surrounds(ring: Ring, point: Position) -> Bool {
+  flat = unwrapped(ring)
+  copies(point).sum(place => winding(flat, place)) != 0
+}
+
 pub fn is_near(line: [Position], point: Position, distance: F64) -> Bool {
   places = copies(point)
   pairs(line).any(((a, b)) => places.any(place => distance_to(a, b, place) <= distance))
@@ -123,6 +128,12 @@ pub fn is_on_grid(position: Position, precision: Precision) -> Bool {
 pub fn wrapped(position: Position) -> Position {
   x = position.longitude
   at(if x.abs() <= 180.0 { x } else { (x + 180.0).floor_mod(360.0) - 180.0 }, position.latitude)
+}
+
+// How many positions differ from the one before, but round to the same point.
+pub fn merged_count(line: [Position], precision: Precision) -> Int {
+  pairs(unwrapped(line))
+    .count(((a, b)) => a != b and rounded(a, precision) == rounded(b, precision))
 }
 
 // Tries every pair of the lines' longitudes, and returns all the narrowest boxes that hold them.

@@ -5,7 +5,7 @@ import mapwriter { Feature, Position, Precision, Refusal, area, at, route, write
 import random
 import ./helpers { member, report }
 import ./model {
-  Ring, bbox_holds, copies, exact, exact_turn, goes_round, is_near, pairs, turn, unwrapped, winding,
+  Ring, bbox_holds, exact, exact_turn, goes_round, is_near, pairs, surrounds, unwrapped, winding,
 }
 import ./scribbles { pick_setting }
 
@@ -41,11 +41,6 @@ fn expect_valid(polygons: [List<Ring>]) {
           and exact_turn(c, d, a).sign() * exact_turn(c, d, b).sign() < 0)
     })
   }
-}
-
-fn surrounds(ring: Ring, point: Position) -> Bool {
-  flat = unwrapped(ring)
-  copies(point).sum(place => winding(flat, place)) != 0
 }
 
 test "an area covers the ground that it was given" (seed: u32) {

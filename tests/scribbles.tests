@@ -35,3 +35,15 @@ pub fn Setting.closed_scribble(self, edit rng: Rng, reach: Int) -> Ring {
   corners = @scribble(edit rng, reach)
   corners + [corners[0]]
 }
+
+// A ring near the rim of the lattice, which has room for holes. Some of its corners are doubled.
+pub fn Setting.frame(self, edit rng: Rng) -> Ring {
+  var ring = Ring()
+  for (x, y) in [(-11, -11), (0, -11), (11, -11), (11, 11), (0, 11), (-11, 11)] {
+    for _ in 0..1 + rng.below(2) {
+      ring.push(@position(F64(x + offset(edit rng, 1)), F64(y + offset(edit rng, 1))))
+    }
+  }
+
+  ring + [ring[0]]
+}
