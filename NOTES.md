@@ -34,6 +34,8 @@
   are in the same order.
 - If an area's rings cross, or a corner lies on an edge, then all its edges that pass within half a
   step of a corner are bent through it. Its border may then differ from a neighbor's by that much.
+- A neck that rounds to a single point leaves two pieces that touch. That isn't reported, since no
+  part of the ring is left out.
 - The parts of `areas` aren't merged or checked against each other.
 - A bounding box reaches across the date line, with west greater than east, whenever that makes it
   narrower, even if none of its shapes crosses.

@@ -25,17 +25,27 @@ pub fn boundary(
   }
 
   var kept = List<Edge>(), winding_above = List<Int>()
+  var turned = Set<RingId>(), has_unturned = false
   for index, edge in untangled {
     under = if below[index] is some(other) { winding_above[other] } else { 0 }
     over = under + edge.weight
     winding_above.push(over)
     if is_inside(over) != is_inside(under) {
-      kept.push(Edge { ..edge, weight: if is_inside(over) { 1 } else { -1 } })
+      weight = if is_inside(over) { 1 } else { -1 }
+      kept.push(Edge { ..edge, weight })
+      if weight == edge.weight.sign() {
+        has_unturned = true
+      } else if edge.ring is some(ring) {
+        turned.add(ring)
+      }
     } else if edge.ring is some(ring) {
       damage.flattened.add(ring)
     }
   }
 
+  // A ring that crosses itself at a corner or at a cut has no tangle, but only part of it is
+  // turned.
+  if has_unturned { damage.crossed.add_all(turned) }
   kept
 }
 

@@ -108,3 +108,12 @@ test "a ring that crosses itself is redrawn and reported" {
   expect cut(outline) == "MultiPolygon [[[[0,0],[2,2],[0,4],[0,0]]],[[[2,2],[4,0],[4,4],[2,2]]]]"
   expect lost(outline) == "crossed"
 }
+
+test "so is one that crosses itself at a corner, or on the date line" {
+  expect lost(each("0 0, 2 2, 4 4, 4 0, 2 2, 0 4", "170 0, 190 4, 190 0, 170 4")) == "crossed"
+}
+
+test "a ring that only touches itself at a corner loses nothing" {
+  outline = "0 0, 2 2, 4 0, 4 4, 2 2, 0 4"
+  expect cut(outline) == cut("0 0, 4 4, 4 0, 0 4") and lost(outline) == ""
+}

@@ -56,6 +56,11 @@ fn Side.copies(self) -> List<Side> {
 
 fn sides(ring: Ring) -> List<Side> { pairs(ring).map(((from, to)) => Side { from, to }) }
 
+fn crosses_itself(ring: Ring) -> Bool {
+  own = sides(ring)
+  own.any(side => own.any(other => side.crosses(other)))
+}
+
 // Whether no sides cross, each corner is on just its own two, and the holes are apart and inside.
 fn is_sound(rings: [Ring]) -> Bool {
   own = rings.flat_map(sides)
@@ -117,7 +122,9 @@ test "an area's report counts what merged, and is otherwise empty if its rings a
   // On a grid as coarse as the lattice, rounding a cut can itself flatten something.
   rings = given.map(ring => on_grid(ring, precision))
   is_cut = rings.flat_map(sides).any(side => side.is_cut())
-  if not is_sound(rings) or (is_cut and precision < 6) { return }
+  if is_cut and precision < 6 { return }
+  if rings.any(crosses_itself) { expect collapsed != merges }
+  if not is_sound(rings) { return }
   expect collapsed == merges
 
   // Each corner is written just where it rounds to, and only a cut adds others.
