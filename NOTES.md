@@ -28,8 +28,10 @@
   Nothing is reported for that.
 - A geometry with one piece is a Point, LineString or Polygon, whichever call made it. One with
   several is the Multi type, and one with none is null and has no bounding box.
-- A route or a ring with too few positions is reported as vanished, and isn't refused. A position
-  that's repeated exactly is dropped without a report. An area that vanishes gets just one entry.
+- A route or a ring with too few positions is reported as vanished, and isn't refused. An area that
+  vanishes gets just one entry, and so does a hole that's left out.
+- A position that's repeated exactly is dropped without a report. So is one that's repeated whole
+  turns away, such as -169.9 and 190.1, if the longitudes then agree to 13 places.
 - A ring starts at its westernmost point, or the southernmost of those. An area's pieces and holes
   are in the same order.
 - If an area's rings cross, or a corner lies on an edge, then all its edges that pass within half a

@@ -133,6 +133,7 @@ fn read_vertices(positions: [Position], place: Place) -> List<Vertex> {
   indexes(positions).map(index => Vertex {
     point: read_position(positions[index], place, index),
     given_longitude: positions[index].longitude,
+    given_latitude: positions[index].latitude,
   })
 }
 

@@ -2,8 +2,8 @@
 
 import ./grid { Grid, Point, full_turn, half_turn }
 
-// A position that hasn't been rounded, and its longitude as it was before wrapping.
-pub data Vertex { point: Point, given_longitude: F64 }
+// A position that hasn't been rounded, and its degrees as they were given, before any wrapping.
+pub data Vertex { point: Point, given_longitude: F64, given_latitude: F64 }
 
 pub spec fn is_short(from: Point, to: Point) -> Bool { -half_turn <= to.x - from.x <= half_turn }
 
@@ -37,12 +37,18 @@ pub fn follow(vertices: [Vertex], rounding: Grid) -> Path {
     path.laps += laps
     size_before = path.segments.size
     add_cut(edit path.segments, from.point, to.point, laps, rounding)
-
-    has_moved = span(from.point, to.point, laps) != 0 or from.point.y != to.point.y
-    if has_moved and path.segments.size == size_before { path.merged += 1 }
+    if has_moved(from, to) and path.segments.size == size_before { path.merged += 1 }
   }
 
   path
+}
+
+// Floats can differ by less than a unit, so the given degrees count too. But longitudes that are
+// whole turns apart differ in their last bits, and so those are only compared in units.
+fn has_moved(from: Vertex, to: Vertex) -> Bool {
+  (to.point.x - from.point.x) % full_turn != 0
+    or from.given_latitude != to.given_latitude
+    or 0.0 < (to.given_longitude - from.given_longitude).abs() < 180.0
 }
 
 // A ring may repeat its first vertex at the end, but doesn't have to.

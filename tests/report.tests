@@ -50,6 +50,12 @@ test "a position merges across the date line, and across the end of a ring" {
   expect kinds(area(path("0 0, 9 0, 0 9, 0 0.1")), 0) == "merged_points(1)"
 }
 
+test "a position merges however little it differs, unless it's the same place" {
+  near = each("0.30000000000000004 1e-14", "0.3 2e-14")
+  expect kinds(route(path("0.3 1e-14, {near}, 5 5")), each(0, 12)) == "merged_points(1)"
+  expect kinds(route(path("-169.9 1, {each("-169.9", "190.1", "550.1")} 1, 5 5"))) == ""
+}
+
 test "each ring counts its own merged positions" {
   holes = [path("1 1, 4 1, 1 4"), path("5 5, 5.1 5, 5.2 5, 8 5, 5 8")]
   expect kinds(area(path(square), holes), 0) == "hole 1 merged_points(2)"
