@@ -62,7 +62,7 @@ printing them as text, is only tested.
 
 - A position is rounded to the nearest point at the chosen precision, with halves going east and
   north. So equal points round identically.
-- No segment of a route spans more than 180 degrees. For a ring, that's checked on every call.
+- No segment of a route or a ring spans more than 180 degrees.
 - Every ring is closed. Every outer ring runs counterclockwise and every hole clockwise, by the sign
   of its area. Rings are sorted into the two by that sign, and it's checked on every call that it
   isn't zero. That the right rings end up as holes is only tested.

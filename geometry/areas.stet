@@ -60,7 +60,7 @@ fn subtract(
   edit damage: Damage,
 ) -> List<Edge> {
   if holes.is_empty() { return copy outline }
-  reversed = holes.flat_map(hole => hole.map(edge => Edge { ..edge, weight: -edge.weight }))
+  reversed = holes.flat_map(hole => hole.map(edge => edge.with_weight(-edge.weight)))
   regions.boundary(outline + reversed, winding => winding > 0, rounding, edit damage)
 }
 

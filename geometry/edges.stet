@@ -1,24 +1,27 @@
 // An area's boundary as loose edges, which can be added, split and cancelled in any order.
 
+import ./dateline { is_short }
 import ./grid { Point, half_turn }
 
 // Which of an area's rings something came from. The outline is 0, and its holes follow.
 pub type RingId = Size
 
-pub data Edge {
-  low: Point,
-  high: Point,
+pub type Edge {
+  pub readonly low: Point,
+  pub readonly high: Point,
 
   // How many more times the boundary runs from `low` to `high` than back. So it's how much the
   // winding number rises from below the edge to above it. West counts as above a vertical edge.
-  weight: Int,
+  pub weight: Int,
 
   // This is none for an edge that was added to close a cut.
-  ring: RingId?,
+  pub ring: RingId?,
 } where low < high
+  claim is_short(@low, @high)
 
 pub fn Edge.new(from: Point, to: Point, weight: Int = 1, ring: RingId? = none) -> Edge {
   require from != to
+  proved require is_short(from, to)
 
   if from < to {
     Edge { low: from, high: to, weight, ring }
@@ -26,6 +29,8 @@ pub fn Edge.new(from: Point, to: Point, weight: Int = 1, ring: RingId? = none) -
     Edge { low: to, high: from, weight: -weight, ring }
   }
 }
+
+pub fn Edge.with_weight(self, weight: Int) -> Edge { Edge { ..self, weight } }
 
 pub fn Edge.is_on_date_line(self) -> Bool { @low.x == half_turn or @high.x == -half_turn }
 
@@ -61,7 +66,7 @@ pub fn merge(take edges: List<Edge>, edit flattened: Set<RingId>) -> List<Edge> 
     if group.size > 1 { flattened.extend(group.filter_map(edge => edge.ring)) }
     weight = group.sum(edge => edge.weight)
     if group.first_where(edge => edge.weight.sign() * weight > 0) is some(survivor) {
-      merged.push(Edge { ..survivor, weight })
+      merged.push(survivor.with_weight(weight))
     }
   }
 

@@ -2,8 +2,8 @@
 
 import ./dateline { is_short }
 import ./edges { Edge }
-import ./grid { Point, half_turn }
-import ./loops { Step }
+import ./grid { Point }
+import ./loops { Step, is_loop }
 import ./sweep
 
 pub type Ring { pub readonly points: List<Point> }
@@ -28,7 +28,7 @@ pub fn assemble(boundary: [Edge]) -> List<Polygon> {
 
   var polygons = List<Polygon>(), owners = List<Size?>.filled(boundary.size, none)
   for (first, steps) in found {
-    ring = Ring(closed(steps))
+    ring = Ring(steps, boundary)
     area = ring.doubled_area()
     var owner = polygons.size
     if area > 0 {
@@ -55,19 +55,13 @@ fn first_edge(steps: [Step]) -> Size {
 }
 
 // Starts at the westernmost corner, so that a ring is written the same wherever its input began.
-fn closed(steps: [Step]) -> List<Point> {
+fn Ring.new(steps: [Step], boundary: [Edge]) -> Ring {
+  proved require is_loop(steps, boundary)
+  require steps.size >= 3
+
   corners = steps.map(step => step.from)
   start = corners.find_min_by(corner => corner) else panic("a loop has steps")
-  corners[start..] + corners[..start + 1]
-}
-
-// Every edge is part of a segment or runs along the date line, so only a bug could make one jump.
-fn Ring.new(take points: List<Point>) -> Ring {
-  proved require points.size > 0 and points[0] == points[points.size - 1]
-  require points.size >= 4
-  require every i in 1..points.size { (points[i].x - points[i - 1].x).abs() <= half_turn }
-
-  Ring { points }
+  Ring { points: corners[start..] + corners[..start + 1] }
 }
 
 fn Ring.doubled_area(self) -> i128 {

@@ -17,7 +17,7 @@ fn square(x: Int, y: Int, size: Int) -> List<Edge> {
 }
 
 fn hole(x: Int, y: Int, size: Int) -> List<Edge> {
-  square(x, y, size).map(edge => Edge { ..edge, weight: -edge.weight })
+  square(x, y, size).map(edge => edge.with_weight(-edge.weight))
 }
 
 test "pieces that touch at a corner are separate polygons" {

@@ -32,7 +32,7 @@ pub fn boundary(
     winding_above.push(over)
     if is_inside(over) != is_inside(under) {
       weight = if is_inside(over) { 1 } else { -1 }
-      kept.push(Edge { ..edge, weight })
+      kept.push(edge.with_weight(weight))
       if weight == edge.weight.sign() {
         has_unturned = true
       } else if edge.ring is some(ring) {

@@ -65,9 +65,10 @@ fn is_near(edge: Edge, box: Extent, margin: Int) -> Bool {
   edge.side_of(top) >= -reach(edge, margin) and edge.side_of(bottom) <= reach(edge, margin)
 }
 
-// Whether the edge's line has a point that rounds to `center`. Halves round east and north, so the
-// cell has its southwest corner and not the other three.
+// Whether the edge has a point that rounds to `center`, which is at a latitude that the edge spans.
+// Halves round east and north, so the cell has its southwest corner and not the other three.
 fn enters_cell(edge: Edge, center: Point, margin: Int) -> Bool {
+  if center.x < edge.low.x or center.x > edge.high.x { return false }
   offset = edge.side_of(center)
   offset.abs() < reach(edge, margin) or (offset == reach(edge, margin) and edge.high.y < edge.low.y)
 }
