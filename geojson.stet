@@ -2,11 +2,19 @@
 
 import json
 import ./geometry/bounds { Extent }
-import ./geometry/grid { Longitude, Point, add_degrees }
+import ./geometry/grid { Grid, Longitude, Point, add_degrees }
 import ./geometry/polygons { Polygon }
 import ./geometry/routes { Line }
 
 pub type Geometry = points(List<Point>) | lines(List<Line>) | polygons(List<Polygon>)
+
+pub spec fn Geometry.is_on(self, rounding: Grid) -> Bool {
+  match self {
+    :points(points) => rounding.has_all(points)
+    :lines(lines) => routes.all_on_grid(lines, rounding)
+    :polygons(pieces) => polygons.all_on_grid(pieces, rounding)
+  }
+}
 
 pub fn Geometry.extents(self) -> List<Extent> {
   match self {

@@ -7,7 +7,7 @@ import json { Json }
 import ./geojson { Geometry }
 import ./geometry/areas as area_drawing
 import ./geometry/bounds { Extent }
-import ./geometry/dateline { Vertex }
+import ./geometry/dateline { Path, Vertex }
 import ./geometry/grid { Grid, Point }
 import ./geometry/polygons { Polygon }
 import ./geometry/routes as route_drawing { Line }
@@ -83,16 +83,33 @@ pub fn write(features: [Feature], precision: Precision) -> Written fails Refusal
 }
 
 fn draw(shape: Shape, feature: Size, rounding: Grid, edit report: List<Collapse>) -> Geometry {
+  claim if succeeds { result.is_on(rounding) }
+
   match shape {
-    :points(positions) => :points(indexes(positions).map(part => {
-      rounding.round(read_position(positions[part], Place { feature, part }, 0))
-    }))
-    :routes(parts) => :lines(indexes(parts).flat_map(part => {
-      draw_route(parts[part], Place { feature, part }, rounding, edit report)
-    }))
-    :areas(parts) => :polygons(indexes(parts).flat_map(part => {
-      draw_area(parts[part], Place { feature, part }, rounding, edit report)
-    }))
+    :points(parts) => {
+      var drawn = List<Point>()
+      for part, position in parts {
+        drawn.push(rounding.round(read_position(position, Place { feature, part }, 0)))
+      }
+
+      :points(drawn)
+    }
+    :routes(parts) => {
+      var drawn = List<Line>()
+      for part, positions in parts {
+        drawn.append(draw_route(positions, Place { feature, part }, rounding, edit report))
+      }
+
+      :lines(drawn)
+    }
+    :areas(parts) => {
+      var drawn = List<Polygon>()
+      for part, given in parts {
+        drawn.append(draw_area(given, Place { feature, part }, rounding, edit report))
+      }
+
+      :polygons(drawn)
+    }
   }
 }
 
@@ -104,6 +121,7 @@ fn draw_route(
 ) -> List<Line> {
   // A route is never left out without being reported.
   claim if succeeds and result.is_empty() { report.has(Collapse { place, kind: :vanished }) }
+  claim if succeeds { route_drawing.all_on_grid(result, rounding) }
 
   path = dateline.follow(read_vertices(positions, place), rounding)
   if path.segments.is_empty() {
@@ -121,16 +139,18 @@ fn draw_area(
   rounding: Grid,
   edit report: List<Collapse>,
 ) -> List<Polygon> {
-  outline = dateline.follow_ring(read_vertices(given.outline, place), rounding)
-  holes = indexes(given.holes).map(hole => {
-    dateline.follow_ring(read_vertices(given.holes[hole], Place { ..place, hole }), rounding)
-  })
+  claim if succeeds { polygons.all_on_grid(result, rounding) }
 
-  area_drawing.draw([outline] + holes, place, rounding, edit report)
+  var rings: List<Path> = [dateline.follow_ring(read_vertices(given.outline, place), rounding)]
+  for hole, positions in given.holes {
+    rings.push(dateline.follow_ring(read_vertices(positions, Place { ..place, hole }), rounding))
+  }
+
+  area_drawing.draw(rings, place, rounding, edit report)
 }
 
 fn read_vertices(positions: [Position], place: Place) -> List<Vertex> {
-  indexes(positions).map(index => Vertex {
+  List.filled_by(positions.size, index => Vertex {
     point: read_position(positions[index], place, index),
     given_longitude: positions[index].longitude,
     given_latitude: positions[index].latitude,
@@ -142,5 +162,3 @@ fn read_position(position: Position, place: Place, index: Size) -> Point {
   y = grid.latitude(position.latitude) else fail Refusal { place, reason: :bad_latitude(index) }
   Point { x, y }
 }
-
-fn indexes<T>(items: [T]) -> List<Size> { List.filled_by(items.size, index => index) }

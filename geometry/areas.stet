@@ -17,6 +17,9 @@ pub fn draw(
   require rings.size > 0
   claim fails == rings.any(ring => ring.laps != 0)
   claim if succeeds and result.is_empty() { report.has(Collapse { place, kind: :vanished }) }
+  claim if succeeds and every ring in rings { dateline.all_on_grid(ring.segments, rounding) } {
+    polygons.all_on_grid(result, rounding)
+  }
 
   // Such a ring divides the globe in two, and nothing says which half is meant.
   if rings.find_where(ring => ring.laps != 0) is some(ring) {
@@ -59,6 +62,11 @@ fn subtract(
   rounding: Grid,
   edit damage: Damage,
 ) -> List<Edge> {
+  claim if edges.all_on_grid(outline, rounding)
+      and every hole in holes { edges.all_on_grid(hole, rounding) } {
+    edges.all_on_grid(result, rounding)
+  }
+
   if holes.is_empty() { return copy outline }
   reversed = holes.flat_map(hole => hole.map(edge => edge.with_weight(-edge.weight)))
   regions.boundary(outline + reversed, winding => winding > 0, rounding, edit damage)
@@ -66,6 +74,8 @@ fn subtract(
 
 // The boundary of everything that a ring goes around, in either direction.
 fn enclosed_by(path: Path, ring: RingId, rounding: Grid, edit damage: Damage) -> List<Edge> {
+  claim if dateline.all_on_grid(path.segments, rounding) { edges.all_on_grid(result, rounding) }
+
   given = path.segments.map(segment => Edge(segment.from, segment.to, ring: ring))
   regions.boundary(given, winding => winding != 0, rounding, edit damage)
 }

@@ -11,6 +11,10 @@ pub spec fn is_short(from: Point, to: Point) -> Bool { -half_turn <= to.x - from
 pub type Segment { pub readonly from: Point, pub readonly to: Point }
   claim is_short(@from, @to) and @from != @to
 
+pub spec fn all_on_grid(segments: [Segment], rounding: Grid) -> Bool {
+  every segment in segments { rounding.has(segment.from) and rounding.has(segment.to) }
+}
+
 pub fn Segment.is_on_date_line(self) -> Bool { @from.x == @to.x and @from.x.abs() == half_turn }
 
 // The date line is both sides of the map, so a segment along it can be drawn on either.
@@ -29,6 +33,8 @@ pub data Path {
 }
 
 pub fn follow(vertices: [Vertex], rounding: Grid) -> Path {
+  claim all_on_grid(result.segments, rounding)
+
   var path = Path {}
   for index in 1..vertices.size {
     from = vertices[index - 1]
@@ -79,6 +85,7 @@ fn crossings(from: Vertex, to: Vertex) -> Laps {
 
 fn add_cut(edit segments: List<Segment>, start: Point, end: Point, laps: Laps, rounding: Grid) {
   proved require -half_turn <= span(start, end, laps) <= half_turn
+  claim if all_on_grid(old segments, rounding) { all_on_grid(segments, rounding) }
 
   from = rounding.round(start)
   to = rounding.round(end)

@@ -1,7 +1,7 @@
 // An area's boundary as loose edges, which can be added, split and cancelled in any order.
 
 import ./dateline { is_short }
-import ./grid { Point, half_turn }
+import ./grid { Grid, Point, half_turn }
 
 // Which of an area's rings something came from. The outline is 0, and its holes follow.
 pub type RingId = Size
@@ -28,6 +28,10 @@ pub fn Edge.new(from: Point, to: Point, weight: Int = 1, ring: RingId? = none) -
   } else {
     Edge { low: to, high: from, weight: -weight, ring }
   }
+}
+
+pub spec fn all_on_grid(edges: [Edge], rounding: Grid) -> Bool {
+  every edge in edges { rounding.has(edge.low) and rounding.has(edge.high) }
 }
 
 pub fn Edge.with_weight(self, weight: Int) -> Edge { Edge { ..self, weight } }
@@ -59,6 +63,10 @@ fn is_before(a: Edge, b: Edge) -> Bool {
 // Puts edges in sweep order, adds up those that coincide, and drops those that cancel out. The
 // rings that had such edges are added to `flattened`.
 pub fn merge(take edges: List<Edge>, edit flattened: Set<RingId>) -> List<Edge> {
+  claim every rounding: Grid {
+    if all_on_grid(old edges, rounding) { all_on_grid(result, rounding) }
+  }
+
   edges.sort_with(is_before)
 
   var merged = List<Edge>()

@@ -23,11 +23,18 @@ pub Point is Ordered
 // and the poles are among them.
 pub type Grid { pub readonly step: Int } where 10 <= step <= degree
   claim @step % 2 == 0 and quarter_turn % @step == 0
+  claim half_turn % @step == 0 and -half_turn % @step == 0
 
 pub fn Grid.new(precision: Precision) -> Grid {
   claim result.step * 10.pow(precision) == degree
 
   Grid { step: 10.pow(unit_places - precision) }
+}
+
+pub spec fn Grid.has(self, point: Point) -> Bool { point.x % @step == 0 and point.y % @step == 0 }
+
+pub spec fn Grid.has_all(self, points: [Point]) -> Bool {
+  every point in points { @has(point) }
 }
 
 // Halves round east and north. Unlike rounding them away from zero, that treats every part of the

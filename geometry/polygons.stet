@@ -2,7 +2,7 @@
 
 import ./dateline { is_short }
 import ./edges { Edge }
-import ./grid { Point }
+import ./grid { Grid, Point }
 import ./loops { Step, is_loop }
 import ./sweep
 
@@ -14,6 +14,14 @@ pub type Polygon { pub readonly outline: Ring, pub readonly holes: List<Ring> }
   claim shoelace(@outline.points) > 0
   claim every hole in @holes { shoelace(hole.points) < 0 }
 
+pub spec fn Polygon.is_on(self, rounding: Grid) -> Bool {
+  rounding.has_all(@outline.points) and every hole in @holes { rounding.has_all(hole.points) }
+}
+
+pub spec fn all_on_grid(polygons: [Polygon], rounding: Grid) -> Bool {
+  every polygon in polygons { polygon.is_on(rounding) }
+}
+
 // Twice a closed ring's area, which is positive if it runs counterclockwise.
 spec fn shoelace(points: [Point]) -> Int {
   range_list(1, points.size).sum(i => points[i - 1].x * points[i].y - points[i].x * points[i - 1].y)
@@ -22,6 +30,10 @@ spec fn shoelace(points: [Point]) -> Int {
 // The boundary is one that `regions.boundary` returned. Polygons and holes are in order of their
 // westernmost points.
 pub fn assemble(boundary: [Edge]) -> List<Polygon> {
+  claim every rounding: Grid {
+    if edges.all_on_grid(boundary, rounding) { all_on_grid(result, rounding) }
+  }
+
   below = sweep.edges_below(boundary) else panic("a boundary has no tangles")
   var found = loops.link(boundary).map(steps => (first_edge(steps), steps))
   found.sort_by(((first, _)) => first)
@@ -58,6 +70,9 @@ fn first_edge(steps: [Step]) -> Size {
 fn Ring.new(steps: [Step], boundary: [Edge]) -> Ring {
   proved require is_loop(steps, boundary)
   require steps.size >= 3
+  claim every rounding: Grid {
+    if edges.all_on_grid(boundary, rounding) { rounding.has_all(result.points) }
+  }
 
   corners = steps.map(step => step.from)
   start = corners.find_min_by(corner => corner) else panic("a loop has steps")

@@ -1,6 +1,6 @@
 // Works out what ground a set of rings encloses, once they have been cut at the date line.
 
-import ./edges { Edge, RingId }
+import ./edges { Edge, RingId, all_on_grid }
 import ./grid { Grid, Latitude, Point, half_turn }
 import ./snap
 import ./sweep
@@ -17,6 +17,8 @@ pub fn boundary(
   rounding: Grid,
   edit damage: Damage,
 ) -> List<Edge> {
+  claim if all_on_grid(given, rounding) { all_on_grid(result, rounding) }
+
   var untangled = edges.merge(close_cuts(given), edit damage.flattened)
   below = sweep.edges_below(untangled) else {
     pieces = snap.fragments(untangled, rounding, edit damage.crossed)
@@ -55,8 +57,18 @@ data Flow { west: Int = 0, east: Int = 0 }
 // Joins up the loose ends on each side of the map. Edges that were given along the date line may be
 // on either side, so they're replaced too, and only their ends are kept.
 fn close_cuts(given: [Edge]) -> List<Edge> {
+  claim every rounding: Grid {
+    if all_on_grid(given, rounding) { all_on_grid(result, rounding) }
+  }
+
   var closed = List<Edge>(), changes = Map<Latitude, Flow>()
   for edge in given {
+    invariant every rounding: Grid {
+      if all_on_grid(given, rounding) {
+        all_on_grid(closed, rounding) and every y, _ in changes { y % rounding.step == 0 }
+      }
+    }
+
     if edge.is_on_date_line() {
       for end in [edge.low, edge.high] { _ = changes.get_or_insert(end.y, Flow {}) }
       continue
@@ -75,6 +87,10 @@ fn close_cuts(given: [Edge]) -> List<Edge> {
   stops = changes.entry_list().sorted_by(stop => stop.key)
   var flow = Flow {}
   for at in 1..stops.size {
+    invariant every rounding: Grid {
+      if all_on_grid(given, rounding) { all_on_grid(closed, rounding) }
+    }
+
     flow.west += stops[at - 1].value.west
     flow.east += stops[at - 1].value.east
     for (x, weight) in [(-half_turn, flow.west), (half_turn, flow.east)] {

@@ -6,21 +6,31 @@
 
 import ./bounds { Extent }
 import ./box_tree { BoxTree }
-import ./edges { Edge, RingId }
+import ./edges { Edge, RingId, all_on_grid }
 import ./grid { Grid, Point }
 
 // The rings whose edges cross are added to `crossed`.
 pub fn fragments(edges: [Edge], rounding: Grid, edit crossed: Set<RingId>) -> List<Edge> {
+  claim if all_on_grid(edges, rounding) { all_on_grid(result, rounding) }
+
   hot = hot_points(edges, rounding, edit crossed)
   tree = BoxTree(hot.map(point => bounds.extent([point])))
   margin = rounding.step / 2
 
   var pieces = List<Edge>()
   for edge in edges {
-    near = tree.search(extent => is_near(edge, extent, margin)).map(index => hot[index])
-    var stops = near.filter(point => enters_cell(edge, point, margin))
+    invariant if all_on_grid(edges, rounding) { all_on_grid(pieces, rounding) }
+
+    var stops = List<Point>()
+    for index in tree.search(extent => is_near(edge, extent, margin)) {
+      if enters_cell(edge, hot[index], margin) { stops.push(hot[index]) }
+    }
+
     stops.sort_by(point => (point.x, if edge.high.y < edge.low.y { -point.y } else { point.y }))
+    prove if all_on_grid(edges, rounding) { rounding.has_all(stops) }
     for at in 1..stops.size {
+      invariant if all_on_grid(edges, rounding) { all_on_grid(pieces, rounding) }
+
       pieces.push(Edge(stops[at - 1], stops[at], edge.weight, edge.ring))
     }
   }
@@ -29,6 +39,8 @@ pub fn fragments(edges: [Edge], rounding: Grid, edit crossed: Set<RingId>) -> Li
 }
 
 fn hot_points(edges: [Edge], rounding: Grid, edit crossed: Set<RingId>) -> List<Point> {
+  claim if all_on_grid(edges, rounding) { rounding.has_all(result) }
+
   tree = BoxTree(edges.map(edge => bounds.extent([edge.low, edge.high])))
   var hot = Set<Point>()
   for index, edge in edges {
