@@ -2,9 +2,10 @@
 
 import json
 import ./geometry/bounds { Extent }
-import ./geometry/grid { Grid, Longitude, Point, add_degrees }
+import ./geometry/grid { Grid, Longitude, Point }
 import ./geometry/polygons { Polygon }
 import ./geometry/routes { Line }
+import ./numerals { add_degrees }
 
 pub type Geometry = points(List<Point>) | lines(List<Line>) | polygons(List<Polygon>)
 

@@ -2,7 +2,7 @@
 
 // A unit is one decimal place finer than the finest precision, so half a step is a whole number.
 pub const degree = 10_000_000_000_000
-const unit_places = 13
+pub const unit_places = 13
 
 pub const quarter_turn = 90 * degree
 pub const half_turn = 180 * degree
@@ -100,17 +100,4 @@ fn to_units(degrees: F64) -> i128? {
 
   // There are at most 17 digits, so any longer shift gives the same answer as this one.
   digits.floor_div(10.pow(min(-shift, 18)))
-}
-
-// Writes a coordinate in degrees, with no exponent, trailing zeros or negative zero.
-pub fn add_degrees(edit out: Text, units: Longitude) {
-  if units < 0 { out.push('-') }
-  out.add_int(units.abs() / degree)
-
-  var rest = units.abs() % degree
-  if rest > 0 { out.push('.') }
-  while rest > 0 {
-    out.add_int(rest * 10 / degree)
-    rest = rest * 10 % degree
-  }
 }

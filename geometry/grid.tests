@@ -1,3 +1,5 @@
+import ../numerals { add_degrees }
+
 fn rounded(degrees: F64, precision: Precision) -> Text {
   point = Point { x: longitude(degrees) else panic("not finite"), y: 0 }
   var out = ""
