@@ -1,7 +1,7 @@
 // The text of GeoJSON (RFC 7946), for geometry that has already been cut and rounded.
 
 import json
-import ./geometry/bounds { Extent }
+import ./geometry/bounds { Bounds, Extent }
 import ./geometry/grid { Grid, Longitude, Point }
 import ./geometry/polygons { Polygon }
 import ./geometry/routes { Line }
@@ -17,11 +17,32 @@ pub spec fn Geometry.is_on(self, rounding: Grid) -> Bool {
   }
 }
 
+pub spec fn Geometry.piece_count(self) -> Int {
+  match self {
+    :points(points) => points.size
+    :lines(lines) => lines.size
+    :polygons(polygons) => polygons.size
+  }
+}
+
+pub spec fn Geometry.is_within(self, box: Bounds) -> Bool {
+  match self {
+    :points(points) => box.holds_all(points)
+    :lines(lines) => every line in lines { box.holds_all(line.points) }
+    :polygons(polygons) => every polygon in polygons { polygon.is_within(box) }
+  }
+}
+
 pub fn Geometry.extents(self) -> List<Extent> {
+  claim result.size == @piece_count()
+  claim every box: Bounds {
+    if box.covers(result) { @is_within(box) }
+  }
+
   match self {
     :points(points) => points.map(point => bounds.extent([point]))
     :lines(lines) => lines.map(line => bounds.extent(line.points))
-    :polygons(polygons) => polygons.map(polygon => bounds.extent(polygon.outline.points))
+    :polygons(polygons) => polygons.map(polygon => polygon.extent())
   }
 }
 

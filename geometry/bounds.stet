@@ -17,6 +17,16 @@ pub spec fn Bounds.holds(self, point: Point) -> Bool {
     }
 }
 
+pub spec fn Bounds.holds_all(self, points: [Point]) -> Bool {
+  every point in points { @holds(point) }
+}
+
+pub spec fn Bounds.covers(self, extents: [Extent]) -> Bool {
+  every piece in extents {
+    every point: Point { not piece.holds(point) or @holds(point) }
+  }
+}
+
 pub fn extent(points: [Point]) -> Extent {
   require points.size > 0
   claim every point in points { result.holds(point) }
@@ -45,11 +55,7 @@ pub fn union(a: Extent, b: Extent) -> Extent {
 // them touches, and in a tie it doesn't reach across the date line.
 pub fn around(extents: [Extent]) -> Bounds? {
   claim (result is none) == extents.is_empty()
-  claim if result is some(bounds) {
-    every piece in extents {
-      every point: Point { not piece.holds(point) or bounds.holds(point) }
-    }
-  }
+  claim if result is some(bounds) { bounds.covers(extents) }
 
   sorted = extents.sorted_by(piece => piece.west)
   var whole: Extent = try sorted.first()

@@ -1,5 +1,6 @@
 // Turns a boundary into GeoJSON's polygons, with each hole in the piece that surrounds it.
 
+import ./bounds { Bounds, Extent }
 import ./dateline { is_short }
 import ./edges { Edge }
 import ./grid { Grid, Point }
@@ -20,6 +21,25 @@ pub spec fn Polygon.is_on(self, rounding: Grid) -> Bool {
 
 pub spec fn all_on_grid(polygons: [Polygon], rounding: Grid) -> Bool {
   every polygon in polygons { polygon.is_on(rounding) }
+}
+
+pub spec fn Polygon.is_within(self, box: Bounds) -> Bool {
+  box.holds_all(@outline.points) and every hole in @holes { box.holds_all(hole.points) }
+}
+
+// The holes are counted too, so that the box doesn't depend on their being inside the outline.
+pub fn Polygon.extent(self) -> Extent {
+  claim @is_within(result)
+
+  var whole = bounds.extent(@outline.points)
+  for at, hole in @holes {
+    invariant whole.holds_all(@outline.points)
+    invariant every done in @holes[..at] { whole.holds_all(done.points) }
+
+    whole = bounds.union(whole, bounds.extent(hole.points))
+  }
+
+  whole
 }
 
 // Twice a closed ring's area, which is positive if it runs counterclockwise.
