@@ -4,9 +4,9 @@
 pub module
 
 import json { Json }
-import ./geojson { Geometry }
+import ./geojson { Geometry, is_box_of }
 import ./geometry/areas as area_drawing
-import ./geometry/bounds { Extent }
+import ./geometry/bounds { Bounds, Extent }
 import ./geometry/dateline { Path, Vertex }
 import ./geometry/grid { Grid, Point }
 import ./geometry/polygons { Polygon }
@@ -69,21 +69,78 @@ pub data Written { geojson: Text, collapsed: List<Collapse> }
 // Writes a FeatureCollection that has each of the features, in order. A feature of which nothing
 // remains keeps its properties, and has a null geometry.
 pub fn write(features: [Feature], precision: Precision) -> Written fails Refusal {
-  rounding = Grid(precision)
-  var texts = List<Text>(), extents = List<Extent>(), collapsed = List<Collapse>()
-  for index, feature in features {
-    geometry = draw(feature.shape, index, rounding, edit collapsed)
-    var text = ""
-    geojson.add_feature(edit text, feature.id, feature.properties, geometry)
-    texts.push(text)
-    extents.append(geometry.extents())
+  claim if succeeds {
+    any sheet: Sheet {
+      sheet.shows(features, Grid(precision)) and result.geojson == sheet.text(features)
+    }
   }
 
-  Written { geojson: geojson.collection(texts, extents), collapsed }
+  rounding = Grid(precision)
+  var texts = List<Text>(), extents = List<Extent>(), collapsed = List<Collapse>()
+  spec var figures: List<Figure> = []
+  for index, feature in features {
+    invariant figures.size == index and texts.size == index
+    invariant every i in 0..index { figures[i].shows(features[i].shape, rounding) }
+    invariant every i in 0..index { texts[i] == figures[i].text(features[i]) }
+    invariant extents.is_empty() == figures.all(figure => figure.geometry.piece_count() == 0)
+    invariant every box: Bounds {
+      if box.covers(extents) {
+        every figure in figures { figure.geometry.is_within(box) }
+      }
+    }
+
+    geometry = draw(feature.shape, index, rounding, edit collapsed)
+    own = geometry.extents()
+    bbox = bounds.around(own)
+    texts.push(geojson.feature(feature.id, feature.properties, geometry, bbox))
+    extents.append(own)
+    spec figures = figures + [Figure { geometry, bbox }]
+  }
+
+  bbox = bounds.around(extents)
+  text = geojson.collection(texts, bbox)
+  spec sheet = Sheet { figures, bbox }
+  prove sheet.shows(features, rounding)
+  prove texts == range_list(0, features.size).map(i => figures[i].text(features[i]))
+  prove text == sheet.text(features)
+  Written { geojson: text, collapsed }
+}
+
+// What a written collection has in it: a figure for each feature, and a box around them all. The
+// types of a geometry's lines and rings say that they don't jump, and are closed and oriented.
+spec data Sheet { figures: List<Figure>, bbox: Bounds? }
+spec data Figure { geometry: Geometry, bbox: Bounds? }
+
+spec fn Sheet.shows(self, features: [Feature], rounding: Grid) -> Bool {
+  @figures.size == features.size
+    and is_box_of(@bbox, @figures.map(figure => figure.geometry))
+    and every i in 0..features.size { @figures[i].shows(features[i].shape, rounding) }
+}
+
+spec fn Figure.shows(self, shape: Shape, rounding: Grid) -> Bool {
+  shape.is_drawn_as(@geometry, rounding) and is_box_of(@bbox, [@geometry])
+}
+
+spec fn Shape.is_drawn_as(self, geometry: Geometry, rounding: Grid) -> Bool {
+  geometry.is_on(rounding) and match self {
+    :points(given) => geometry is :points(drawn) and drawn.size == given.size
+    :routes(_) => geometry is :lines(_)
+    :areas(_) => geometry is :polygons(_)
+  }
+}
+
+spec fn Sheet.text(self, features: [Feature]) -> [u8] {
+  count = min(@figures.size, features.size)
+  geojson.collection_text(range_list(0, count).map(i => @figures[i].text(features[i])), @bbox)
+}
+
+spec fn Figure.text(self, feature: Feature) -> [u8] {
+  opaque
+  geojson.feature_text(feature.id, feature.properties, @geometry, @bbox)
 }
 
 fn draw(shape: Shape, feature: Size, rounding: Grid, edit report: List<Collapse>) -> Geometry {
-  claim if succeeds { result.is_on(rounding) }
+  claim if succeeds { shape.is_drawn_as(result, rounding) }
 
   match shape {
     :points(parts) => {
