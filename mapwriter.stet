@@ -3,6 +3,10 @@
 
 pub module
 
+// A panic or a hang would be in the caller's program, so each guard and loop has to be proved.
+must only panic explicitly
+must terminate
+
 import json { Json }
 import ./geojson { Geometry, is_box_of }
 import ./geometry/areas as area_drawing

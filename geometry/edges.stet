@@ -6,20 +6,27 @@ import ./grid { Grid, Point, half_turn }
 // Which of an area's rings something came from. The outline is 0, and its holes follow.
 pub type RingId = Size
 
+// How many times a boundary runs along an edge or around a point, which is negative for backward.
+pub type Weight = Int where -(1 << 56) <= it <= 1 << 56
+
+pub fn plus(a: Weight, b: Weight) -> Weight {
+  Weight.of(a + b) else panic("a weight is at most the number of edges")
+}
+
 pub type Edge {
   pub readonly low: Point,
   pub readonly high: Point,
 
   // How many more times the boundary runs from `low` to `high` than back. So it's how much the
   // winding number rises from below the edge to above it. West counts as above a vertical edge.
-  pub weight: Int,
+  pub weight: Weight,
 
   // This is none for an edge that was added to close a cut.
   pub ring: RingId?,
 } where low < high
   claim is_short(@low, @high)
 
-pub fn Edge.new(from: Point, to: Point, weight: Int = 1, ring: RingId? = none) -> Edge {
+pub fn Edge.new(from: Point, to: Point, weight: Weight = 1, ring: RingId? = none) -> Edge {
   require from != to
   proved require is_short(from, to)
 
@@ -34,7 +41,7 @@ pub spec fn all_on_grid(edges: [Edge], rounding: Grid) -> Bool {
   every edge in edges { rounding.has(edge.low) and rounding.has(edge.high) }
 }
 
-pub fn Edge.with_weight(self, weight: Int) -> Edge { Edge { ..self, weight } }
+pub fn Edge.with_weight(self, weight: Weight) -> Edge { Edge { ..self, weight } }
 
 pub fn Edge.is_on_date_line(self) -> Bool { @low.x == half_turn or @high.x == -half_turn }
 
@@ -72,7 +79,8 @@ pub fn merge(take edges: List<Edge>, edit flattened: Set<RingId>) -> List<Edge> 
   var merged = List<Edge>()
   for group in edges.chunks_by(edge => (edge.low, edge.high)) {
     if group.size > 1 { flattened.extend(group.filter_map(edge => edge.ring)) }
-    weight = group.sum(edge => edge.weight)
+    var weight: Weight = 0
+    for edge in group { weight = plus(weight, edge.weight) }
     if group.first_where(edge => edge.weight.sign() * weight > 0) is some(survivor) {
       merged.push(survivor.with_weight(weight))
     }

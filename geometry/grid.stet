@@ -26,7 +26,7 @@ pub type Grid { pub readonly step: Int } where 10 <= step <= degree
   claim half_turn % @step == 0 and -half_turn % @step == 0
 
 pub fn Grid.new(precision: Precision) -> Grid {
-  claim result.step * 10.pow(precision) == degree
+  claim result.step * 10.power(precision) == degree
 
   Grid { step: 10.pow(unit_places - precision) }
 }
@@ -45,7 +45,18 @@ pub fn Grid.round(self, point: Point) -> Point {
   Point { x: @nearest(point.x), y: @nearest(point.y) }
 }
 
-fn Grid.nearest(self, units: Longitude) -> Int { (units + @step / 2).floor_div(@step) * @step }
+fn Grid.nearest(self, units: Longitude) -> Longitude {
+  claim @is_nearest(result, units)
+  claim if -quarter_turn <= units <= quarter_turn { -quarter_turn <= result <= quarter_turn }
+
+  rounded = (units + @step / 2).floor_div(@step) * @step
+  prove @is_nearest(rounded, units)
+  proof multiples_differ_by_a_step(0, rounded, quarter_turn, @step)
+  proof multiples_differ_by_a_step(rounded, 0, quarter_turn, @step)
+  proof multiples_differ_by_a_step(quarter_turn, rounded, 0, @step)
+  proof multiples_differ_by_a_step(rounded, quarter_turn, quarter_turn, @step)
+  rounded
+}
 
 pub spec fn Grid.is_nearest(self, rounded: Int, exact: Int) -> Bool {
   rounded % @step == 0 and -@step < 2 * (rounded - exact) <= @step
@@ -72,30 +83,40 @@ proof fn multiples_differ_by_a_step(a: Int, b: Int, c: Int, step: Int) {
 pub fn between(from: Longitude, to: Longitude, part: i128, whole: i128) -> Longitude {
   require 0 <= part <= whole and whole > 0
   claim min(from, to) <= result <= max(from, to)
+  claim (result - from) * whole <= (to - from) * part < (result - from + 1) * whole
 
-  from + Int(i128(to - from).mul_div(part, whole, :floor) else panic("it's between two Ints"))
+  if from <= to {
+    from + Int(i128(to - from).mul_div(part, whole, :floor) else never)
+  } else {
+    to + Int(i128(from - to).mul_div(whole - part, whole, :floor) else never)
+  }
 }
 
 // Wraps a longitude that is beyond the date line. Returns none for NaN and the infinities.
 pub fn longitude(degrees: F64) -> Longitude? {
   // Floats this large are whole numbers, so their remainder is exact.
   units = try to_units(if degrees.abs() >= 1e16 { degrees.floor_mod(360.0) } else { degrees })
-  if units.abs() <= half_turn { return Int(units) }
-  Int((units + half_turn).floor_mod(full_turn)) - half_turn
+  if -half_turn <= units <= half_turn { return Int(units) }
+  (Int(units.floor_mod(full_turn)) + half_turn) % full_turn - half_turn
 }
 
 // Returns none for anything that isn't from -90 to 90.
 pub fn latitude(degrees: F64) -> Latitude? {
-  if -90.0 <= degrees <= 90.0 { Int(try to_units(degrees)) } else { none }
+  // The floats just above 90 would round down to it.
+  if degrees > 90.0 { return none }
+  units = try to_units(degrees)
+  if -quarter_turn <= units <= quarter_turn { Int(units) } else { none }
 }
 
 // Converts the decimal that a float prints as, so that 1.005 is a tie and 190.1 wraps to exactly
-// -169.9. It rounds down, which can't change the result of a later `round`.
+// -169.9. It rounds down, which can't change the result of a later `round`. Returns none if the
+// float isn't finite, or is too large.
 fn to_units(degrees: F64) -> i128? {
   (digits, exponent) = try degrees.decimal_digits()
   shift = exponent + unit_places
   if shift >= 0 {
-    return i128(digits) * 10.pow(shift / 2) * 10.pow(shift - shift / 2)
+    half = try 10.checked_pow(shift / 2)
+    return (i128(digits) * half).checked_mul(try 10.checked_pow(shift - shift / 2))
   }
 
   // There are at most 17 digits, so any longer shift gives the same answer as this one.

@@ -40,13 +40,13 @@ pub fn link(boundary: [Edge]) -> List<List<Step>> {
     invariant every found in loops { is_loop(found, boundary) }
 
     var trail = Trail {}, at: Size = start
-    while not is_walked[at] {
+    for _ in 0..steps.size {
       invariant at < steps.size and is_walked.size == steps.size
       invariant is_walk(trail.steps, boundary)
       invariant trail.steps.is_empty() or trail.steps[trail.steps.size - 1].to == steps[at].from
       invariant every found in loops { is_loop(found, boundary) }
-      decreases is_walked.count(walked => not walked)
 
+      if is_walked[at] { break }
       is_walked[at] = true
       if trail.add(steps[at]) is some(closed) { loops.push(closed) }
       at = sharpest_left(steps, steps[at]) else break

@@ -60,20 +60,22 @@ pub fn assemble(boundary: [Edge]) -> List<Polygon> {
 
   var polygons = List<Polygon>(), owners = List<Size?>.filled(boundary.size, none)
   for (first, steps) in found {
-    ring = Ring(steps, boundary)
-    area = ring.doubled_area()
+    invariant owners.size == boundary.size
+    invariant every owner in owners { (owner else -1) < polygons.size }
+
+    points = closed(steps, boundary)
+    direction = area_sign(points)
+    if direction == 0 { panic("a loop that doesn't touch itself has an area") }
+
+    ring = Ring { points }
     var owner = polygons.size
-    if area > 0 {
+    if direction > 0 {
       polygons.push(Polygon { outline: ring, holes: [] })
-    } else if area < 0 {
+    } else {
       // The ground just under a hole's first edge is its polygon's. So the next edge down is too,
       // whether it's on the outline or on another hole, and its loop came earlier.
-      owner = below[first].map(edge => owners[edge] else panic("an earlier loop has an owner"))
-        else panic("a hole has ground under it")
-
+      owner = owner_of(below[first], owners) else panic("a hole has ground under it")
       polygons[owner].holes.push(ring)
-    } else {
-      panic("a loop that doesn't touch itself has an area")
     }
 
     for step in steps { owners[step.edge] = owner }
@@ -82,30 +84,49 @@ pub fn assemble(boundary: [Edge]) -> List<Polygon> {
   polygons
 }
 
+fn owner_of(edge: Size?, owners: [Size?]) -> Size? { try owners.get(try edge) }
+
 fn first_edge(steps: [Step]) -> Size {
-  steps.min_by(step => step.edge)?.edge else panic("a loop has steps")
+  require steps.size > 0
+  claim steps.any(step => step.edge == result)
+
+  var first = steps[0].edge
+  for step in steps { first = min(first, step.edge) }
+  first
 }
 
 // Starts at the westernmost corner, so that a ring is written the same wherever its input began.
-fn Ring.new(steps: [Step], boundary: [Edge]) -> Ring {
+fn closed(steps: [Step], boundary: [Edge]) -> List<Point> {
+  require steps.size > 0
   proved require is_loop(steps, boundary)
-  require steps.size >= 3
+  claim result.size >= 2 and result[0] == result[result.size - 1]
+  claim every i in 1..result.size { is_short(result[i - 1], result[i]) }
   claim every rounding: Grid {
-    if edges.all_on_grid(boundary, rounding) { rounding.has_all(result.points) }
+    if edges.all_on_grid(boundary, rounding) { rounding.has_all(result) }
   }
 
   corners = steps.map(step => step.from)
-  start = corners.find_min_by(corner => corner) else panic("a loop has steps")
-  Ring { points: corners[start..] + corners[..start + 1] }
+  start = corners.find_min_by(corner => corner) else never
+  corners[start..] + corners[..start + 1]
 }
 
-fn Ring.doubled_area(self) -> i128 {
-  claim result == shoelace(@points)
+const limb: i128 = 1 << 64
 
-  var total: i128 = 0
-  for i in 1..@points.size {
-    total += i128(@points[i - 1].x) * @points[i].y - i128(@points[i].x) * @points[i - 1].y
+// The sum is kept in two limbs, since partway round a long enough spiral it wouldn't fit in one.
+fn area_sign(points: [Point]) -> Int {
+  require points.size > 0
+  claim result == shoelace(points).sign()
+
+  var high: i128 = 0, low: i128 = 0
+  for i in 1..points.size {
+    invariant high * limb + low == shoelace(points[..i])
+    invariant -i * limb <= high <= i * limb and -i * limb <= low <= i * limb
+
+    term = i128(points[i - 1].x) * points[i].y - i128(points[i].x) * points[i - 1].y
+    high += term / limb
+    low += term % limb
   }
 
-  total
+  high += low / limb
+  Int(if high != 0 { high.sign() } else { (low % limb).sign() })
 }

@@ -1,6 +1,6 @@
 // Works out what ground a set of rings encloses, once they have been cut at the date line.
 
-import ./edges { Edge, RingId, all_on_grid }
+import ./edges { Edge, RingId, Weight, all_on_grid, plus }
 import ./grid { Grid, Latitude, Point, half_turn }
 import ./snap
 import ./sweep
@@ -26,11 +26,14 @@ pub fn boundary(
     sweep.edges_below(untangled) else panic("snap rounding leaves no tangles")
   }
 
-  var kept = List<Edge>(), winding_above = List<Int>()
+  var kept = List<Edge>(), winding_above = List<Weight>()
   var turned = Set<RingId>(), has_unturned = false
+  prove every index, under in below { (under else -1) < index }
   for index, edge in untangled {
+    invariant winding_above.size == index
+
     under = if below[index] is some(other) { winding_above[other] } else { 0 }
-    over = under + edge.weight
+    over = plus(under, edge.weight)
     winding_above.push(over)
     if is_inside(over) != is_inside(under) {
       weight = if is_inside(over) { 1 } else { -1 }
@@ -52,7 +55,12 @@ pub fn boundary(
 }
 
 // How much of the boundary runs north along each side of the map.
-data Flow { west: Int = 0, east: Int = 0 }
+data Flow { west: Weight = 0, east: Weight = 0 }
+
+fn Flow.add(edit self, other: Flow) {
+  @west = plus(@west, other.west)
+  @east = plus(@east, other.east)
+}
 
 // Joins up the loose ends on each side of the map. Edges that were given along the date line may be
 // on either side, so they're replaced too, and only their ends are kept.
@@ -76,11 +84,11 @@ fn close_cuts(given: [Edge]) -> List<Edge> {
 
     closed.push(edge)
     if edge.low.x == -half_turn {
-      changes.get_or_insert(edge.low.y, Flow {}).west -= edge.weight
+      changes.get_or_insert(edge.low.y, Flow {}).add(Flow { west: -edge.weight })
     }
 
     if edge.high.x == half_turn {
-      changes.get_or_insert(edge.high.y, Flow {}).east += edge.weight
+      changes.get_or_insert(edge.high.y, Flow {}).add(Flow { east: edge.weight })
     }
   }
 
@@ -91,8 +99,7 @@ fn close_cuts(given: [Edge]) -> List<Edge> {
       if all_on_grid(given, rounding) { all_on_grid(closed, rounding) }
     }
 
-    flow.west += stops[at - 1].value.west
-    flow.east += stops[at - 1].value.east
+    flow.add(stops[at - 1].value)
     for (x, weight) in [(-half_turn, flow.west), (half_turn, flow.east)] {
       if weight != 0 {
         closed.push(Edge(Point { x, y: stops[at - 1].key }, Point { x, y: stops[at].key }, weight))

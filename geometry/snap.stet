@@ -23,10 +23,15 @@ pub fn fragments(edges: [Edge], rounding: Grid, edit crossed: Set<RingId>) -> Li
 
     var stops = List<Point>()
     for index in tree.search(extent => is_near(edge, extent, margin)) {
+      invariant every stop in stops { edge.low.x <= stop.x <= edge.high.x and hot.has(stop) }
+
       if enters_cell(edge, hot[index], margin) { stops.push(hot[index]) }
     }
 
     stops.sort_by(point => (point.x, if edge.high.y < edge.low.y { -point.y } else { point.y }))
+    prove every stop in stops { edge.low.x <= stop.x <= edge.high.x }
+    stops.dedup()
+    prove every stop in stops { edge.low.x <= stop.x <= edge.high.x }
     prove if all_on_grid(edges, rounding) { rounding.has_all(stops) }
     for at in 1..stops.size {
       invariant if all_on_grid(edges, rounding) { all_on_grid(pieces, rounding) }
@@ -56,6 +61,8 @@ fn hot_points(edges: [Edge], rounding: Grid, edit crossed: Set<RingId>) -> List<
 }
 
 fn crossing(edge: Edge, other: Edge) -> Point {
+  require other.side_of(edge.low) != 0
+
   before = other.side_of(edge.low).abs()
   whole = before + other.side_of(edge.high).abs()
   Point {
