@@ -7,6 +7,8 @@ pub module
 must only panic explicitly
 must terminate
 
+part mapwriter_spec
+
 import json { Json }
 import ./geojson { Geometry, is_box_of }
 import ./geometry/areas as area_drawing
@@ -73,6 +75,7 @@ pub data Written { geojson: Text, collapsed: List<Collapse> }
 // Writes a FeatureCollection that has each of the features, in order. A feature of which nothing
 // remains keeps its properties, and has a null geometry.
 pub fn write(features: [Feature], precision: Precision) -> Written fails Refusal {
+  claim fails == features.any(feature => feature.shape.is_refused())
   claim if succeeds {
     any sheet: Sheet {
       sheet.shows(features, Grid(precision)) and result.geojson == sheet.text(features)
@@ -83,6 +86,7 @@ pub fn write(features: [Feature], precision: Precision) -> Written fails Refusal
   var texts = List<Text>(), extents = List<Extent>(), collapsed = List<Collapse>()
   spec var figures: List<Figure> = []
   for index, feature in features {
+    invariant every done in features[..index] { not done.shape.is_refused() }
     invariant figures.size == index and texts.size == index
     invariant every i in 0..index { figures[i].shows(features[i].shape, rounding) }
     invariant every i in 0..index { texts[i] == figures[i].text(features[i]) }
@@ -110,40 +114,8 @@ pub fn write(features: [Feature], precision: Precision) -> Written fails Refusal
   Written { geojson: text, collapsed }
 }
 
-// What a written collection has in it: a figure for each feature, and a box around them all. The
-// types of a geometry's lines and rings say that they don't jump, and are closed and oriented.
-spec data Sheet { figures: List<Figure>, bbox: Bounds? }
-spec data Figure { geometry: Geometry, bbox: Bounds? }
-
-spec fn Sheet.shows(self, features: [Feature], rounding: Grid) -> Bool {
-  @figures.size == features.size
-    and is_box_of(@bbox, @figures.map(figure => figure.geometry))
-    and every i in 0..features.size { @figures[i].shows(features[i].shape, rounding) }
-}
-
-spec fn Figure.shows(self, shape: Shape, rounding: Grid) -> Bool {
-  shape.is_drawn_as(@geometry, rounding) and is_box_of(@bbox, [@geometry])
-}
-
-spec fn Shape.is_drawn_as(self, geometry: Geometry, rounding: Grid) -> Bool {
-  geometry.is_on(rounding) and match self {
-    :points(given) => geometry is :points(drawn) and drawn.size == given.size
-    :routes(_) => geometry is :lines(_)
-    :areas(_) => geometry is :polygons(_)
-  }
-}
-
-spec fn Sheet.text(self, features: [Feature]) -> [u8] {
-  count = min(@figures.size, features.size)
-  geojson.collection_text(range_list(0, count).map(i => @figures[i].text(features[i])), @bbox)
-}
-
-spec fn Figure.text(self, feature: Feature) -> [u8] {
-  opaque
-  geojson.feature_text(feature.id, feature.properties, @geometry, @bbox)
-}
-
 fn draw(shape: Shape, feature: Size, rounding: Grid, edit report: List<Collapse>) -> Geometry {
+  claim fails == shape.is_refused()
   claim if succeeds { shape.is_drawn_as(result, rounding) }
 
   match shape {
@@ -180,6 +152,8 @@ fn draw_route(
   rounding: Grid,
   edit report: List<Collapse>,
 ) -> List<Line> {
+  claim fails == not are_valid(positions)
+
   // A route is never left out without being reported.
   claim if succeeds and result.is_empty() { report.has(Collapse { place, kind: :vanished }) }
   claim if succeeds { route_drawing.all_on_grid(result, rounding) }
@@ -200,6 +174,7 @@ fn draw_area(
   rounding: Grid,
   edit report: List<Collapse>,
 ) -> List<Polygon> {
+  claim fails == is_refused_area(given)
   claim if succeeds { polygons.all_on_grid(result, rounding) }
 
   var rings: List<Path> = [dateline.follow_ring(read_vertices(given.outline, place), rounding)]
@@ -211,6 +186,9 @@ fn draw_area(
 }
 
 fn read_vertices(positions: [Position], place: Place) -> List<Vertex> {
+  claim fails == not are_valid(positions)
+  claim if succeeds { identical(result, vertices_of(positions)) }
+
   List.filled_by(positions.size, index => Vertex {
     point: read_position(positions[index], place, index),
     given_longitude: positions[index].longitude,
@@ -219,6 +197,9 @@ fn read_vertices(positions: [Position], place: Place) -> List<Vertex> {
 }
 
 fn read_position(position: Position, place: Place, index: Size) -> Point {
+  claim fails == not is_valid(position)
+  claim if succeeds { result == point_of(position) }
+
   x = grid.longitude(position.longitude) else fail Refusal { place, reason: :bad_longitude(index) }
   y = grid.latitude(position.latitude) else fail Refusal { place, reason: :bad_latitude(index) }
   Point { x, y }

@@ -32,11 +32,40 @@ pub data Path {
   laps: Int = 0,
 }
 
+// How far east it is from one vertex to the next, going the short way round.
+spec fn eastward(from: Vertex, to: Vertex) -> Int {
+  east = (to.point.x - from.point.x).floor_mod(full_turn)
+  goes_west = if east != half_turn {
+    east > half_turn
+  } else if to.point.x > from.point.x {
+    to.given_longitude < from.given_longitude
+  } else {
+    not to.given_longitude > from.given_longitude
+  }
+
+  if goes_west { east - full_turn } else { east }
+}
+
+spec fn travel(vertices: [Vertex]) -> Int {
+  range_list(1, vertices.size).sum(i => eastward(vertices[i - 1], vertices[i]))
+}
+
+// Whether a ring goes further one way in longitude than it comes back.
+pub spec fn encircles_pole(ring: [Vertex]) -> Bool { travel(ring + ring.first_items(1)) != 0 }
+
 pub fn follow(vertices: [Vertex], rounding: Grid) -> Path {
   claim all_on_grid(result.segments, rounding)
+  claim vertices.is_empty()
+    or travel(vertices)
+      == vertices[vertices.size - 1].point.x + result.laps * full_turn - vertices[0].point.x
+  claim if vertices.is_empty() { result.laps == 0 }
 
   var path = Path {}
   for index in 1..vertices.size {
+    invariant vertices.is_empty()
+      or travel(vertices[..index])
+        == vertices[index - 1].point.x + path.laps * full_turn - vertices[0].point.x
+
     from = vertices[index - 1]
     to = vertices[index]
     laps = crossings(from, to)
@@ -59,6 +88,9 @@ fn has_moved(from: Vertex, to: Vertex) -> Bool {
 
 // A ring may repeat its first vertex at the end, but doesn't have to.
 pub fn follow_ring(vertices: [Vertex], rounding: Grid) -> Path {
+  claim all_on_grid(result.segments, rounding)
+  claim (result.laps != 0) == encircles_pole(vertices)
+
   follow(vertices + vertices.first_items(1), rounding)
 }
 
@@ -71,6 +103,7 @@ fn span(from: Point, to: Point, laps: Laps) -> Int { to.x + laps * full_turn - f
 // longitude rises. This is decided before rounding, so that the precision can't change it.
 fn crossings(from: Vertex, to: Vertex) -> Laps {
   claim -half_turn <= span(from.point, to.point, result) <= half_turn
+  claim span(from.point, to.point, result) == eastward(from, to)
 
   direct = to.point.x - from.point.x
   if direct < -half_turn or (direct == -half_turn and to.given_longitude > from.given_longitude) {

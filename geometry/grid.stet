@@ -94,6 +94,8 @@ pub fn between(from: Longitude, to: Longitude, part: i128, whole: i128) -> Longi
 
 // Wraps a longitude that is beyond the date line. Returns none for NaN and the infinities.
 pub fn longitude(degrees: F64) -> Longitude? {
+  claim never panics
+
   // Floats this large are whole numbers, so their remainder is exact.
   units = try to_units(if degrees.abs() >= 1e16 { degrees.floor_mod(360.0) } else { degrees })
   if -half_turn <= units <= half_turn { return Int(units) }
@@ -102,6 +104,8 @@ pub fn longitude(degrees: F64) -> Longitude? {
 
 // Returns none for anything that isn't from -90 to 90.
 pub fn latitude(degrees: F64) -> Latitude? {
+  claim never panics
+
   // The floats just above 90 would round down to it.
   if degrees > 90.0 { return none }
   units = try to_units(degrees)

@@ -1,0 +1,77 @@
+// The terms of the claims on `write`.
+
+part of mapwriter
+
+// What a written collection has in it: a figure for each feature, and a box around them all. The
+// types of a geometry's lines and rings say that they don't jump, and are closed and oriented.
+spec data Sheet { figures: List<Figure>, bbox: Bounds? }
+spec data Figure { geometry: Geometry, bbox: Bounds? }
+
+spec fn Sheet.shows(self, features: [Feature], rounding: Grid) -> Bool {
+  @figures.size == features.size
+    and is_box_of(@bbox, @figures.map(figure => figure.geometry))
+    and every i in 0..features.size { @figures[i].shows(features[i].shape, rounding) }
+}
+
+spec fn Figure.shows(self, shape: Shape, rounding: Grid) -> Bool {
+  shape.is_drawn_as(@geometry, rounding) and is_box_of(@bbox, [@geometry])
+}
+
+spec fn Shape.is_drawn_as(self, geometry: Geometry, rounding: Grid) -> Bool {
+  geometry.is_on(rounding) and match self {
+    :points(given) => geometry is :points(drawn)
+      and drawn.size == given.size
+      and every i in 0..given.size {
+        rounding.is_nearest(drawn[i].x, point_of(given[i]).x)
+          and rounding.is_nearest(drawn[i].y, point_of(given[i]).y)
+      }
+    :routes(_) => geometry is :lines(_)
+    :areas(_) => geometry is :polygons(_)
+  }
+}
+
+spec fn Shape.is_refused(self) -> Bool {
+  match self {
+    :points(parts) => not are_valid(parts)
+    :routes(parts) => any positions in parts { not are_valid(positions) }
+    :areas(parts) => any given in parts { is_refused_area(given) }
+  }
+}
+
+spec fn is_refused_area(given: Area) -> Bool {
+  is_refused_ring(given.outline) or any hole in given.holes { is_refused_ring(hole) }
+}
+
+spec fn is_refused_ring(ring: [Position]) -> Bool {
+  not are_valid(ring) or dateline.encircles_pole(vertices_of(ring))
+}
+
+spec fn are_valid(positions: [Position]) -> Bool {
+  every position in positions { is_valid(position) }
+}
+
+spec fn is_valid(position: Position) -> Bool {
+  grid.longitude(position.longitude) is not none and grid.latitude(position.latitude) is not none
+}
+
+spec fn point_of(position: Position) -> Point {
+  Point { x: grid.longitude(position.longitude) else 0, y: grid.latitude(position.latitude) else 0 }
+}
+
+spec fn vertices_of(positions: [Position]) -> [Vertex] {
+  positions.map(position => Vertex {
+    point: point_of(position),
+    given_longitude: position.longitude,
+    given_latitude: position.latitude,
+  })
+}
+
+spec fn Sheet.text(self, features: [Feature]) -> [u8] {
+  count = min(@figures.size, features.size)
+  geojson.collection_text(range_list(0, count).map(i => @figures[i].text(features[i])), @bbox)
+}
+
+spec fn Figure.text(self, feature: Feature) -> [u8] {
+  opaque
+  geojson.feature_text(feature.id, feature.properties, @geometry, @bbox)
+}
