@@ -78,7 +78,9 @@ pub fn write(features: [Feature], precision: Precision) -> Written fails Refusal
   claim fails == features.any(feature => feature.shape.is_refused())
   claim if succeeds {
     any sheet: Sheet {
-      sheet.shows(features, Grid(precision)) and result.geojson == sheet.text(features)
+      sheet.shows(features, Grid(precision))
+        and result.geojson == sheet.text(features)
+        and sheet.is_reported(features, Grid(precision), result.collapsed)
     }
   }
 
@@ -90,6 +92,10 @@ pub fn write(features: [Feature], precision: Precision) -> Written fails Refusal
     invariant figures.size == index and texts.size == index
     invariant every i in 0..index { figures[i].shows(features[i].shape, rounding) }
     invariant every i in 0..index { texts[i] == figures[i].text(features[i]) }
+    invariant every i in 0..index {
+      features[i].shape.is_reported(i, figures[i].geometry, rounding, collapsed)
+    }
+
     invariant extents.is_empty() == figures.all(figure => figure.geometry.piece_count() == 0)
     invariant every box: Bounds {
       if box.covers(extents) {
@@ -117,6 +123,8 @@ pub fn write(features: [Feature], precision: Precision) -> Written fails Refusal
 fn draw(shape: Shape, feature: Size, rounding: Grid, edit report: List<Collapse>) -> Geometry {
   claim fails == shape.is_refused()
   claim if succeeds { shape.is_drawn_as(result, rounding) }
+  claim if succeeds { shape.is_reported(feature, result, rounding, report) }
+  claim every entry in old report { report.has(entry) }
 
   match shape {
     :points(parts) => {
@@ -130,6 +138,11 @@ fn draw(shape: Shape, feature: Size, rounding: Grid, edit report: List<Collapse>
     :routes(parts) => {
       var drawn = List<Line>()
       for part, positions in parts {
+        invariant every entry in old report { report.has(entry) }
+        invariant every done in 0..part {
+          is_route_reported(parts[done], feature, done, rounding, report)
+        }
+
         drawn.append(draw_route(positions, Place { feature, part }, rounding, edit report))
       }
 
@@ -138,6 +151,9 @@ fn draw(shape: Shape, feature: Size, rounding: Grid, edit report: List<Collapse>
     :areas(parts) => {
       var drawn = List<Polygon>()
       for part, given in parts {
+        invariant every entry in old report { report.has(entry) }
+        invariant drawn.size > 0 or every done in 0..part { has_vanished(feature, done, report) }
+
         drawn.append(draw_area(given, Place { feature, part }, rounding, edit report))
       }
 
@@ -156,6 +172,15 @@ fn draw_route(
 
   // A route is never left out without being reported.
   claim if succeeds and result.is_empty() { report.has(Collapse { place, kind: :vanished }) }
+  claim if succeeds and place.hole is none {
+    is_route_reported(positions, place.feature, place.part, rounding, report)
+  }
+
+  claim every entry in old report { report.has(entry) }
+  claim if succeeds {
+    result.is_empty() == dateline.rounds_to_one_place(vertices_of(positions), rounding)
+  }
+
   claim if succeeds { route_drawing.all_on_grid(result, rounding) }
 
   path = dateline.follow(read_vertices(positions, place), rounding)
@@ -175,6 +200,8 @@ fn draw_area(
   edit report: List<Collapse>,
 ) -> List<Polygon> {
   claim fails == is_refused_area(given)
+  claim if succeeds and result.is_empty() { report.has(Collapse { place, kind: :vanished }) }
+  claim every entry in old report { report.has(entry) }
   claim if succeeds { polygons.all_on_grid(result, rounding) }
 
   var rings: List<Path> = [dateline.follow_ring(read_vertices(given.outline, place), rounding)]

@@ -25,9 +25,59 @@ spec fn Shape.is_drawn_as(self, geometry: Geometry, rounding: Grid) -> Bool {
         rounding.is_nearest(drawn[i].x, point_of(given[i]).x)
           and rounding.is_nearest(drawn[i].y, point_of(given[i]).y)
       }
-    :routes(_) => geometry is :lines(_)
+    :routes(given) => geometry is :lines(drawn)
+      and drawn.is_empty() == every positions in given {
+        dateline.rounds_to_one_place(vertices_of(positions), rounding)
+      }
     :areas(_) => geometry is :polygons(_)
   }
+}
+
+spec fn Sheet.is_reported(self, features: [Feature], rounding: Grid, report: [Collapse]) -> Bool {
+  every i in 0..min(@figures.size, features.size) {
+    features[i].shape.is_reported(i, @figures[i].geometry, rounding, report)
+  }
+}
+
+// Each route's losses are in the report, and so is each area of a feature that has nothing left.
+spec fn Shape.is_reported(
+  self,
+  feature: Int,
+  geometry: Geometry,
+  rounding: Grid,
+  report: [Collapse],
+) -> Bool {
+  match self {
+    :points(_) => true
+    :routes(parts) => every part, positions in parts {
+      is_route_reported(positions, feature, part, rounding, report)
+    }
+    :areas(parts) => geometry.piece_count() > 0
+      or every part in 0..parts.size { has_vanished(feature, part, report) }
+  }
+}
+
+spec fn is_route_reported(
+  positions: [Position],
+  feature: Int,
+  part: Int,
+  rounding: Grid,
+  report: [Collapse],
+) -> Bool {
+  vertices = vertices_of(positions)
+  merged = dateline.merged_count(vertices, rounding)
+  if dateline.rounds_to_one_place(vertices, rounding) { return has_vanished(feature, part, report) }
+  merged == 0 or any entry in report {
+    is_about(entry, feature, part) and entry.kind is :merged_points(count) and count == merged
+  }
+}
+
+spec fn has_vanished(feature: Int, part: Int, report: [Collapse]) -> Bool {
+  any entry in report { is_about(entry, feature, part) and entry.kind is :vanished }
+}
+
+spec fn is_about(entry: Collapse, feature: Int, part: Int) -> Bool {
+  entry.place.feature == feature and entry.place.part == part and entry.place.hole is none
 }
 
 spec fn Shape.is_refused(self) -> Bool {

@@ -17,6 +17,7 @@ pub fn draw(
   require rings.size > 0
   claim fails == rings.any(ring => ring.laps != 0)
   claim if succeeds and result.is_empty() { report.has(Collapse { place, kind: :vanished }) }
+  claim every entry in old report { report.has(entry) }
   claim if succeeds and every ring in rings { dateline.all_on_grid(ring.segments, rounding) } {
     polygons.all_on_grid(result, rounding)
   }

@@ -53,15 +53,38 @@ spec fn travel(vertices: [Vertex]) -> Int {
 // Whether a ring goes further one way in longitude than it comes back.
 pub spec fn encircles_pole(ring: [Vertex]) -> Bool { travel(ring + ring.first_items(1)) != 0 }
 
+// Longitudes 180 and -180 are the same place.
+spec fn round_together(a: Point, b: Point, rounding: Grid) -> Bool {
+  (from, to) = (rounding.round(a), rounding.round(b))
+  from.y == to.y and (from.x == to.x or (from.x.abs() == half_turn and to.x == -from.x))
+}
+
+pub spec fn rounds_to_one_place(vertices: [Vertex], rounding: Grid) -> Bool {
+  every i in 1..vertices.size {
+    round_together(vertices[i - 1].point, vertices[i].point, rounding)
+  }
+}
+
+pub spec fn merged_count(vertices: [Vertex], rounding: Grid) -> Int {
+  range_list(1, vertices.size).count(i => {
+    has_moved(vertices[i - 1], vertices[i])
+      and round_together(vertices[i - 1].point, vertices[i].point, rounding)
+  })
+}
+
 pub fn follow(vertices: [Vertex], rounding: Grid) -> Path {
   claim all_on_grid(result.segments, rounding)
   claim vertices.is_empty()
     or travel(vertices)
       == vertices[vertices.size - 1].point.x + result.laps * full_turn - vertices[0].point.x
   claim if vertices.is_empty() { result.laps == 0 }
+  claim result.segments.is_empty() == rounds_to_one_place(vertices, rounding)
+  claim result.merged == merged_count(vertices, rounding)
 
   var path = Path {}
   for index in 1..vertices.size {
+    invariant path.segments.is_empty() == rounds_to_one_place(vertices.first_items(index), rounding)
+    invariant path.merged == merged_count(vertices.first_items(index), rounding)
     invariant vertices.is_empty()
       or travel(vertices[..index])
         == vertices[index - 1].point.x + path.laps * full_turn - vertices[0].point.x
@@ -119,6 +142,8 @@ fn crossings(from: Vertex, to: Vertex) -> Laps {
 fn add_cut(edit segments: List<Segment>, start: Point, end: Point, laps: Laps, rounding: Grid) {
   proved require -half_turn <= span(start, end, laps) <= half_turn
   claim if all_on_grid(old segments, rounding) { all_on_grid(segments, rounding) }
+  claim segments.size >= old segments.size
+  claim (segments.size == old segments.size) == round_together(start, end, rounding)
 
   from = rounding.round(start)
   to = rounding.round(end)
