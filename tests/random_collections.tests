@@ -6,7 +6,7 @@ import mapwriter { Area, Collapse, Feature, Place, Position, Precision, Refusal,
 import random { Rng }
 import ./helpers { member, report }
 import ./model { goes_round, read_positions, rounded, wrapped }
-import ./scribbles { Setting, pick_setting }
+import ./scribbles { Setting, batch, pick_setting }
 
 type Sketch = points(List<Position>) | routes(List<List<Position>>) | areas(List<Area>)
 
@@ -104,7 +104,10 @@ fn expect_same_as_parts(written: Written, sketches: [Sketch], precision: Precisi
 }
 
 test "a collection has each of its parts, their reports and the narrowest boxes" (seed: u32) {
-  var rng = random.new(seed)
+  for rng in take batch(seed) { check_collection(rng) }
+}
+
+fn check_collection(take rng: Rng) {
   setting = pick_setting(edit rng)
   sketches = List.filled_by(rng.below(5), _ => pick_sketch(edit rng, setting))
   features = List.filled_by(sketches.size, id => sketches[id].feature().with_numeric_id(id))

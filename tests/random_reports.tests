@@ -1,12 +1,14 @@
 // The report of a random shape says what the model says happened, and nothing more.
 
 import mapwriter { Collapse, CollapseKind, Place, Position, Precision, area, at, route }
-import random
+import random { Rng }
 import ./helpers { member, report }
 import ./model {
   Ring, exact, exact_turn, goes_round, merged_count, pairs, rounded, surrounds, unwrapped,
 }
-import ./scribbles { pick_setting }
+import ./scribbles { batch, pick_setting }
+
+const date_line = 180_000_000_000_000
 
 // A line once it's rounded, without its repeats, and before it's cut.
 fn on_grid(line: [Position], precision: Precision) -> List<Position> {
@@ -16,7 +18,10 @@ fn on_grid(line: [Position], precision: Precision) -> List<Position> {
 }
 
 test "a route's report counts what merged, and is otherwise empty" (seed: u32) {
-  var rng = random.new(seed)
+  for rng in take batch(seed) { check_route_report(rng) }
+}
+
+fn check_route_report(take rng: Rng) {
   setting = pick_setting(edit rng)
   given = setting.scribble(edit rng, 1 + rng.below(12))
   merged = merged_count(given, setting.precision)
@@ -29,6 +34,16 @@ test "a route's report counts what merged, and is otherwise empty" (seed: u32) {
   }
 
   expect report(route(given), setting.precision).map(collapse => collapse.kind) == expected
+
+  // Each position is written just where it rounds to, in order, and only a cut adds others.
+  lines = model.pieces(member(route(given), "geometry", setting.precision), model.read_positions)
+  if not lines.is_empty() {
+    expect off_date_line(lines.join([])) == off_date_line(on_grid(given, setting.precision))
+  }
+}
+
+fn off_date_line(line: [Position]) -> List<(i128, i128)> {
+  line.map(place_on_globe).filter(((x, _)) => x != date_line)
 }
 
 data Side { from: Position, to: Position }
@@ -77,13 +92,16 @@ fn is_sound(rings: [Ring]) -> Bool {
 // The same for 180 and -180.
 fn place_on_globe(position: Position) -> (i128, i128) {
   (x, y) = exact(position)
-  (x.floor_mod(360_000_000_000_000), y)
+  (x.floor_mod(2 * date_line), y)
 }
 
 test "an area's report counts what merged, and is otherwise empty if its rings are sound" (
   seed: u32,
 ) {
-  var rng = random.new(seed)
+  for rng in take batch(seed) { check_area_report(rng) }
+}
+
+fn check_area_report(take rng: Rng) {
   setting = pick_setting(edit rng)
   outline = if rng.chance(0.5) {
     setting.closed_scribble(edit rng, 1 + rng.below(12))
@@ -131,5 +149,5 @@ test "an area's report counts what merged, and is otherwise empty if its rings a
   corners = Set.of(rings.join([]).map(place_on_globe))
   written_corners = Set.of(written.join([]).join([]).map(place_on_globe))
   expect written_corners.has_all(corners)
-  expect written_corners.difference(corners).all(((x, _)) => x == 180_000_000_000_000)
+  expect written_corners.difference(corners).all(((x, _)) => x == date_line)
 }

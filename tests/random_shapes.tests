@@ -2,12 +2,12 @@
 
 import json
 import mapwriter { Feature, Position, Precision, Refusal, area, at, route, write }
-import random
+import random { Rng }
 import ./helpers { member, report }
 import ./model {
   Ring, bbox_holds, exact, exact_turn, goes_round, is_near, pairs, surrounds, unwrapped, winding,
 }
-import ./scribbles { pick_setting }
+import ./scribbles { batch, pick_setting }
 
 fn expect_no_jumps(feature: Feature, precision: Precision, lines: [List<Position>]) {
   if lines.is_empty() { return }
@@ -44,7 +44,10 @@ fn expect_valid(polygons: [List<Ring>]) {
 }
 
 test "an area covers the ground that it was given" (seed: u32) {
-  var rng = random.new(seed)
+  for rng in take batch(seed) { check_area(rng) }
+}
+
+fn check_area(take rng: Rng) {
   setting = pick_setting(edit rng)
   outline = setting.closed_scribble(edit rng, 12)
   holes =
@@ -100,7 +103,10 @@ fn samples(line: [Position]) -> List<Position> {
 }
 
 test "a route follows the path that it was given" (seed: u32) {
-  var rng = random.new(seed)
+  for rng in take batch(seed) { check_route(rng) }
+}
+
+fn check_route(take rng: Rng) {
   setting = pick_setting(edit rng)
   given = setting.scribble(edit rng, 12)
   feature = route(given)

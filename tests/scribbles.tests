@@ -47,3 +47,9 @@ pub fn Setting.frame(self, edit rng: Rng) -> Ring {
 
   ring + [ring[0]]
 }
+
+// A test gets some hundred seeds, which is too few for the rarer tangles. So each seed starts a
+// batch.
+pub fn batch(seed: u32) -> List<Rng> {
+  List.filled_by(20, index => random.new(Int(seed) * 20 + index))
+}
