@@ -37,6 +37,20 @@ test "a hole that touches the date line at a point stays a hole" {
     .ends_with("[180,5],[180,9],[170,9],[170,0]],[[178,4],[178,6],[180,5],[178,4]]]]")
 }
 
+test "an outline along the date line loses nothing where a hole touches it" {
+  feature = area(path("170 0, 180 0, 180 9, 170 9"), [path("178 4, 180 5, 178 6")])
+  expect kinds(feature) == ""
+}
+
+test "an outline whose whole rim is under holes isn't called outside" {
+  feature = square([
+    "-1 -1, 10 -1, 10 4, 6 4, 6 2, 2 2, 2 4, -1 4",
+    "-2 3, 2 3, 2 6, 6 6, 6 3, 11 3, 11 10, -2 10",
+  ])
+  expect drawn(feature).starts_with("Polygon [[[2,2],[6,2],")
+  expect kinds(feature).starts_with("crossed, flattened, hole 0")
+}
+
 test "a hole that rounds to nothing is reported" {
   feature = square(["1 1, 4 1, 1 4", "5 5, 5.1 5, 5 5.1"])
   expect drawn(feature, 0) == drawn(square(["1 1, 4 1, 1 4"]))

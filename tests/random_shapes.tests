@@ -96,6 +96,28 @@ fn check_area(take rng: Rng) {
   expect member(backward, "geometry", setting.precision) == geometry
 }
 
+// The panics that remain are about tangles. These are denser than the lattice's, and are of any
+// floats: long slivers and specks, at each precision, on the date line and against the pole.
+test "a dense tangle is written as valid rings" (seed: u32) {
+  var rng = random.new(seed)
+  precision: Precision = rng.below(13)
+  step = 10.0.powi(-precision)
+  (width, height) =
+    ([4.0 * step, 30.0 * step, 170.0][rng.below(3)], [3.0 * step, 20.0 * step][rng.below(2)])
+  (longitude, north) = ([180.0, 0.0][rng.below(2)], [90.0, 1.0][rng.below(2)])
+  rings = List.filled_by(1 + rng.below(3), _ => List.filled_by(3 + rng.below(25), _ => {
+    at(longitude + width * (rng.float() - 0.5), north - height * rng.float())
+  }))
+
+  feature = area(rings[0], rings[1..])
+  polygons = model.pieces(
+    member(feature, "geometry", precision),
+    piece => piece.list(f: model.read_positions),
+  )
+  expect_no_jumps(feature, precision, polygons.join([]))
+  expect_valid(polygons)
+}
+
 // A line's corners, and the middle of each of its segments.
 fn samples(line: [Position]) -> List<Position> {
   line + pairs(line)
