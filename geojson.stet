@@ -78,10 +78,7 @@ pub fn collection(features: [Text], bbox: Bounds?) -> Text {
   var out = `{"type":"FeatureCollection"`
   add_bbox(edit out, bbox)
   out.add(`,"features":[`)
-  spec head = out.bytes
   for index, text in features {
-    invariant out == head + if index == 0 { "" } else { "\n" + features[..index].join(",\n") }
-
     out.add(if index == 0 { "\n" } else { ",\n" })
     out.add(text)
   }

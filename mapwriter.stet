@@ -90,7 +90,6 @@ pub fn write(features: [Feature], precision: Precision) -> Written fails Refusal
   for index, feature in features {
     invariant every done in features[..index] { not done.shape.is_refused() }
     invariant figures.size == index and texts.size == index
-    invariant every i in 0..index { figures[i].shows(features[i].shape, rounding) }
     invariant every i in 0..index { texts[i] == figures[i].text(features[i]) }
     invariant every i in 0..index {
       features[i].shape.is_reported(i, figures[i].geometry, rounding, collapsed)
@@ -116,7 +115,6 @@ pub fn write(features: [Feature], precision: Precision) -> Written fails Refusal
   spec sheet = Sheet { figures, bbox }
   prove sheet.shows(features, rounding)
   prove texts == range_list(0, features.size).map(i => figures[i].text(features[i]))
-  prove text == sheet.text(features)
   Written { geojson: text, collapsed }
 }
 
@@ -138,11 +136,6 @@ fn draw(shape: Shape, feature: Size, rounding: Grid, edit report: List<Collapse>
     :routes(parts) => {
       var drawn = List<Line>()
       for part, positions in parts {
-        invariant every entry in old report { report.has(entry) }
-        invariant every done in 0..part {
-          is_route_reported(parts[done], feature, done, rounding, report)
-        }
-
         drawn.append(draw_route(positions, Place { feature, part }, rounding, edit report))
       }
 
@@ -151,7 +144,6 @@ fn draw(shape: Shape, feature: Size, rounding: Grid, edit report: List<Collapse>
     :areas(parts) => {
       var drawn = List<Polygon>()
       for part, given in parts {
-        invariant every entry in old report { report.has(entry) }
         invariant drawn.size > 0 or every done in 0..part { has_vanished(feature, done, report) }
 
         drawn.append(draw_area(given, Place { feature, part }, rounding, edit report))

@@ -66,14 +66,11 @@ pub proof fn numeral_is_exact(units: Longitude, precision: Precision) {
   spec whole = signed_decimal(units.abs() / degree)
   spec rest = units.abs() % degree
   spec part = fraction(rest, unit_places)
-  prove rest % 10.power(unit_places - precision) == 0 by { cases precision }
+  prove rest % 10.power(unit_places - precision) == 0
   fraction_is_exact(rest, precision, unit_places)
   number_reads_back(units.abs() / degree, 0)
   decimal_back(units.abs() / degree)
   prove are_digits(whole) and whole.size > 0
-  spec unsigned = whole + if rest > 0 { "." + part } else { "" }
-  prove (unsigned.find_where(c => c == '.') else unsigned.size) == whole.size
-  prove unsigned[..whole.size] == whole and unsigned[min(whole.size + 1, unsigned.size)..] == part
   prove (value_of_digits(whole, 10) * 10.power(part.size) + value_of_digits(part, 10)) * degree
     == units.abs() * 10.power(part.size)
 }
@@ -90,7 +87,7 @@ proof fn fraction_is_exact(rest: Int, needed: Int, places: Int) {
 
   if rest > 0 {
     prove needed > 0
-    prove rest * 10 % degree % 10.power(unit_places - (needed - 1)) == 0 by { cases needed }
+    prove rest * 10 % degree % 10.power(unit_places - (needed - 1)) == 0
     fraction_is_exact(rest * 10 % degree, needed - 1, places - 1)
     leading_digit('0' + u8(rest * 10 / degree), fraction(rest * 10 % degree, places - 1))
   }

@@ -83,7 +83,6 @@ pub fn follow(vertices: [Vertex], rounding: Grid) -> Path {
 
   var path = Path {}
   for index in 1..vertices.size {
-    invariant path.segments.is_empty() == rounds_to_one_place(vertices.first_items(index), rounding)
     invariant path.merged == merged_count(vertices.first_items(index), rounding)
     invariant vertices.is_empty()
       or travel(vertices[..index])

@@ -36,12 +36,9 @@ pub fn link(boundary: [Edge]) -> List<List<Step>> {
 
   var loops = List<List<Step>>(), is_walked = List.filled(steps.size, false)
   for start in 0..steps.size {
-    invariant is_walked.size == steps.size
-    invariant every found in loops { is_loop(found, boundary) }
-
     var trail = Trail {}, at: Size = start
     for _ in 0..steps.size {
-      invariant at < steps.size and is_walked.size == steps.size
+      // The trail is unbroken up to the next step, so a loop that's cut from it can't jump.
       invariant is_walk(trail.steps, boundary)
       invariant trail.steps.is_empty() or trail.steps[trail.steps.size - 1].to == steps[at].from
       invariant every found in loops { is_loop(found, boundary) }

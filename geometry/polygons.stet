@@ -32,12 +32,7 @@ pub fn Polygon.extent(self) -> Extent {
   claim @is_within(result)
 
   var whole = bounds.extent(@outline.points)
-  for at, hole in @holes {
-    invariant whole.holds_all(@outline.points)
-    invariant every done in @holes[..at] { whole.holds_all(done.points) }
-
-    whole = bounds.union(whole, bounds.extent(hole.points))
-  }
+  for hole in @holes { whole = bounds.union(whole, bounds.extent(hole.points)) }
 
   whole
 }

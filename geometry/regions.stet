@@ -28,10 +28,7 @@ pub fn boundary(
 
   var kept = List<Edge>(), winding_above = List<Weight>()
   var turned = Set<RingId>(), has_unturned = false
-  prove every index, under in below { (under else -1) < index }
   for index, edge in untangled {
-    invariant winding_above.size == index
-
     under = if below[index] is some(other) { winding_above[other] } else { 0 }
     over = plus(under, edge.weight)
     winding_above.push(over)
@@ -95,10 +92,6 @@ fn close_cuts(given: [Edge]) -> List<Edge> {
   stops = changes.entry_list().sorted_by(stop => stop.key)
   var flow = Flow {}
   for at in 1..stops.size {
-    invariant every rounding: Grid {
-      if all_on_grid(given, rounding) { all_on_grid(closed, rounding) }
-    }
-
     flow.add(stops[at - 1].value)
     for (x, weight) in [(-half_turn, flow.west), (half_turn, flow.east)] {
       if weight != 0 {

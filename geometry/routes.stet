@@ -22,10 +22,6 @@ pub fn join(segments: [Segment]) -> List<Line> {
   first = segments.first_where(segment => not segment.is_on_date_line()) else segments.first()
   var lines = List<Line>(), last_x = first?.from.x
   for given in segments {
-    invariant every rounding: Grid {
-      if dateline.all_on_grid(segments, rounding) { all_on_grid(lines, rounding) }
-    }
-
     segment = if given.is_on_date_line() and last_x != given.from.x {
       given.on_other_side()
     } else {

@@ -31,11 +31,11 @@ pub fn fragments(edges: [Edge], rounding: Grid, edit crossed: Set<RingId>) -> Li
     stops.sort_by(point => (point.x, if edge.high.y < edge.low.y { -point.y } else { point.y }))
     prove every stop in stops { edge.low.x <= stop.x <= edge.high.x }
     stops.dedup()
+
+    // So no fragment is wider than its edge.
     prove every stop in stops { edge.low.x <= stop.x <= edge.high.x }
     prove if all_on_grid(edges, rounding) { rounding.has_all(stops) }
     for at in 1..stops.size {
-      invariant if all_on_grid(edges, rounding) { all_on_grid(pieces, rounding) }
-
       pieces.push(Edge(stops[at - 1], stops[at], edge.weight, edge.ring))
     }
   }

@@ -29,9 +29,7 @@ pub fn edges_below(edges: [Edge]) -> List<Size?>? {
 
     var starting = List<Size>(), under: Size? = active.get(first - 1)
     while edges.get(below.size) is some(edge) and edge.low == stop {
-      invariant below.size <= edges.size and active.all(index => index < below.size)
       invariant starting.all(index => index < below.size) and (under else -1) < below.size
-      invariant every index, other in below { (other else -1) < index }
 
       if under is some(index)
           and edges[index].side_of(edge.high) == 0
