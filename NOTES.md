@@ -8,6 +8,8 @@
   written if it comes back along the pole in steps, such as 180, 0, -180, since its inside is plain.
 - **What about a ring that crosses itself?** Rounding alone can cause that, so it isn't refused.
   Everything that it goes around is kept, as rings that don't cross, and the report says so.
+- **Has a neck collapsed if it rounds to a single point?** We say no. It leaves two pieces that
+  touch, and isn't reported, since no part of the ring is left out. One that rounds to a line is.
 
 ## Rules that must always hold
 1. No written segment jumps across the date line: none spans more than 180 degrees of longitude.
@@ -36,8 +38,6 @@
   are in the same order.
 - If an area's rings cross, or a corner lies on an edge, then all its edges that pass within half a
   step of a corner are bent through it. Its border may then differ from a neighbor's by that much.
-- A neck that rounds to a single point leaves two pieces that touch. That isn't reported, since no
-  part of the ring is left out.
 - The parts of `areas` aren't merged or checked against each other.
 - A bounding box reaches across the date line, with west greater than east, whenever that makes it
   narrower, even if none of its shapes crosses.

@@ -57,27 +57,56 @@ Each `Collapse` has a `place` (the feature, its part and perhaps a hole, counted
 
 ## What's proved
 
-These are about the exact coordinates that the package works in. Reading floats into those, and
-printing them as text, is only tested.
+The proofs start from the whole numbers that each position is read into, and end at the text that
+`write` returns. Reading floats into those numbers, which includes wrapping a longitude and deciding
+that a position is valid, is only tested. mapwriter_spec.stet has the terms of the claims on `write`.
 
-- A position is rounded to the nearest point at the chosen precision, with halves going east and
-  north. So equal points round identically.
-- No segment of a route or a ring spans more than 180 degrees.
-- Every ring is closed. Every outer ring runs counterclockwise and every hole clockwise, by the sign
-  of its area. Rings are sorted into the two by that sign, and it's checked on every call that it
-  isn't zero. That the right rings end up as holes is only tested.
-- A bounding box holds every point that it's computed from. That it's computed from the right ones,
-  and is the narrowest, is only tested.
-- An area whose positions are valid is refused exactly when one of its rings crosses the date line
-  more often one way than the other. Counting the crossings is only tested.
-- Drawing a route or an area of which nothing remains adds it to the report. The rest of the report
-  is only tested.
+- **The text** is the layout in geojson_spec.stet, with one feature for each that was given, in
+  order. That the layout is valid GeoJSON, and how ids and property values are encoded, is only
+  tested.
+- **No segment** of a route or a ring spans more than 180 degrees of longitude.
+- **Every ring is closed.** Every outer ring runs counterclockwise and every hole clockwise, by the
+  sign of its area. Rings are sorted into the two by that sign, and it's checked on every call that
+  it isn't zero. That the right rings end up as holes, in the right piece, is only tested.
+- **Every coordinate** of a point, a line or a ring is printed exactly, as a plain decimal with no
+  more places than the precision.
+- **A point** is written at the nearest value, with halves going east and north, so equal points
+  round identically. Routes and rings use the same rounding, but that their corners are the rounded
+  positions, and that they follow the path or cover the ground that was given, is only tested.
+- **A bounding box** holds every point of its feature, or of the whole collection, and is only left
+  out if there are none. That it's the narrowest is only tested.
+- **`write` refuses** exactly when a position isn't valid, or a ring goes further one way in
+  longitude than it comes back. The refusal's place and reason are only tested.
+- **The report** has each route that rounds to one place, each other route's count of merged
+  positions, and each area of a feature that has nothing left, all at the right place. Telling a
+  merged position from an exact repeat is only tested. So is the rest of the report, and that it
+  has no false entries.
+- **Every loop ends,** and no index, conversion or sum in the package can fail, apart from the checks
+  below.
+
+## What's checked on every call
+
+Six facts about an area's boundary aren't proved, and `write` panics if one is false. No input is
+known to do that. `stet add` counts them as the package's 6 panics.
+
+- Snap rounding leaves no edges tangled.
+- The edges that are then kept aren't tangled either.
+- The edges link up into loops with no loose ends.
+- Each loop has an area.
+- Each hole has ground around it.
+- No count of overlapping edges passes 2^56.
 
 ## What's tested
 
 Random routes and areas, which often cross, touch and collapse, are written, read back and compared
 with a plain model. The tests check that they cover the same ground to within the rounding, that
 holes are inside their outlines, that no rings cross, and that no part of a ring is lost unreported.
+Merged positions are counted as the model counts them, and a sound shape has nothing else in its
+report and keeps its rounded corners. For an area that's cut, that last check is only made at 6 and
+12 places. Dense tangles are tried at every precision.
+
+Random collections of points, routes and areas with several parts are checked for their pieces, the
+places in their reports and refusals, and the narrowest bounding boxes.
 
 test/large.stet writes shapes of a million positions. Such an area takes about a second, or two if
 it's tangled. Time grows quadratically when very many edges span the same longitudes: an area that
