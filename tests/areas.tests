@@ -49,6 +49,16 @@ test "the whole world can be drawn, given a position halfway along" {
   expect lost("-180 -90, 180 -90, 180 90, -180 90") == "vanished"
 }
 
+test "an area that's half the world wide stays on its own half" {
+  west = 170.6 - 180.0
+  expect cut("{west} 0, 170.6 0, 170.6 9, {west} 9")
+    == "Polygon [[[-9.4,0],[170.6,0],[170.6,9],[-9.4,9],[-9.4,0]]]"
+
+  edge = "-180.00000000000003"
+  expect cut("{edge} -90, 0 -90, 180 -90, 180 90, 0 90, {edge} 90")
+    == cut("-180 -90, 0 -90, 180 -90, 180 90, 0 90, -180 90")
+}
+
 test "a ring that encircles a pole is refused" {
   outline = each(
     "0 80, 120 80, -120 80",

@@ -45,6 +45,12 @@ test "a segment of exactly 180 degrees goes the way that it's given" {
   expect cut("270 0, 90 0") == "MultiLineString [[[-90,0],[-180,0]],[[180,0],[90,0]]]"
 }
 
+test "so does one whose longitudes print as a hair further apart" {
+  west = 170.6 - 180.0  // This prints as -9.400000000000006.
+  expect cut("{west} 0, 170.6 0") == "LineString [[-9.4,0],[170.6,0]]"
+  expect cut("170.6 0, {west} 0") == "LineString [[170.6,0],[-9.4,0]]"
+}
+
 test "rounding neither turns a long segment round nor stretches it" {
   expect cut("90.2 0, -90.2 0", 0) == "MultiLineString [[[90,0],[180,0]],[[-180,0],[-90,0]]]"
   expect cut("-0.5 0, 179.5 0", 0) == "LineString [[0,0],[180,0]]"
