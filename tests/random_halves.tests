@@ -1,0 +1,55 @@
+// Longitudes that a caller has computed, and that are 180 degrees apart but for the floats' error.
+
+import mapwriter { Position, Precision, area, at, route }
+import random { Rng }
+import ./helpers { member, report }
+import ./model { pairs, read_positions, winding, wrapped }
+import ./scribbles { batch }
+
+data Half { west: F64, east: F64, precision: Precision }
+
+// With one more place than is written, an end is often halfway between two values.
+fn pick_half(edit rng: Rng) -> Half {
+  precision: Precision = rng.below(13)
+  places = 1 + rng.below(min(precision + 1, 12))
+  middle = F64.from_decimal(rng.below(720 * 10.pow(places)) - 360 * 10.pow(places), -places)
+  (west, east) = match rng.below(3) {
+    0 => (middle - 90.0, middle + 90.0)
+    1 => (middle - 180.0, middle)
+    else => (middle, middle + 180.0)
+  }
+
+  Half { west, east, precision }
+}
+
+test "a route of 180 degrees goes the way that it's given, without a jump" (seed: u32) {
+  for rng in take batch(seed) { check_route(rng) }
+}
+
+fn check_route(take rng: Rng) {
+  Half { west, east, precision } = pick_half(edit rng)
+  given: List<Position> = [at(west, 0.0), at(east, 9.0)]
+  for (positions, direction) in [(given, 1), (given.reversed(), -1)] {
+    lines = model.pieces(member(route(positions), "geometry", precision), read_positions)
+    spans = lines.flat_map(pairs).map(((a, b)) => model.exact(b).0 - model.exact(a).0)
+    expect spans.all(span => 0 < span * direction <= 180_000_000_000_000)
+    expect (spans.sum().abs() - 180_000_000_000_000).abs() <= 10.pow(12 - precision)
+  }
+}
+
+test "an area that's 180 degrees wide covers the half that it was given" (seed: u32) {
+  for rng in take batch(seed) { check_area(rng) }
+}
+
+fn check_area(take rng: Rng) {
+  Half { west, east, precision } = pick_half(edit rng)
+  feature = area([at(west, 0.0), at(east, 0.0), at(east, 9.0), at(west, 9.0)])
+  rings = model
+    .pieces(member(feature, "geometry", precision), piece => piece.list(f: read_positions))
+    .join([])
+
+  // The fraction keeps these off the date line.
+  expect rings.sum(ring => winding(ring, wrapped(at(west.floor() + 90.5, 4.0)))) == 1
+  expect rings.sum(ring => winding(ring, wrapped(at(west.floor() - 90.5, 4.0)))) == 0
+  expect report(feature, precision).is_empty()
+}
