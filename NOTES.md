@@ -24,7 +24,8 @@
 ## Other rules
 - A coordinate is rounded as the decimal that it prints as, so 1.005 is a half and becomes 1.01.
 - The precision stops at 12 places, since an F64 is good for 15 digits and a longitude uses three.
-- A segment of exactly 180 degrees goes east if the given longitude rises, and otherwise west.
+- A segment of 180 degrees, give or take 4e-13 for the error in floats, goes east if the given
+  longitude rises, and otherwise west. If rounding stretches it, it gets a point at longitude 0.
 - A point keeps the sign of 180 or -180. In a route or a ring, it takes the side of its piece.
 - Positions are rounded before cutting, so a shape that rounds back to the date line isn't cut.
   Nothing is reported for that.

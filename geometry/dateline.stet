@@ -32,10 +32,14 @@ pub data Path {
   laps: Int = 0,
 }
 
+// Floats that are 180 degrees apart can print as a little more or less, as 170.6 and 170.6 - 180.0
+// do. So a span counts as 180 if it's within this many units, which is under half the finest step.
+const slack = 4
+
 // How far east it is from one vertex to the next, going the short way round.
 spec fn eastward(from: Vertex, to: Vertex) -> Int {
   east = (to.point.x - from.point.x).floor_mod(full_turn)
-  goes_west = if east != half_turn {
+  goes_west = if (east - half_turn).abs() > slack {
     east > half_turn
   } else if to.point.x > from.point.x {
     to.given_longitude < from.given_longitude
@@ -124,35 +128,37 @@ fn span(from: Point, to: Point, laps: Laps) -> Int { to.x + laps * full_turn - f
 // A segment goes the short way round. If both ways are as long, it goes east when the given
 // longitude rises. This is decided before rounding, so that the precision can't change it.
 fn crossings(from: Vertex, to: Vertex) -> Laps {
-  claim -half_turn <= span(from.point, to.point, result) <= half_turn
+  claim span(from.point, to.point, result).abs() <= half_turn + slack
   claim span(from.point, to.point, result) == eastward(from, to)
 
   direct = to.point.x - from.point.x
-  if direct < -half_turn or (direct == -half_turn and to.given_longitude > from.given_longitude) {
-    1
-  } else if direct > half_turn
-      or (direct == half_turn and to.given_longitude < from.given_longitude) {
-    -1
+  if direct.abs() < half_turn - slack { return 0 }
+  is_tie = direct.abs() <= half_turn + slack
+  if direct < 0 {
+    if not is_tie or to.given_longitude > from.given_longitude { 1 } else { 0 }
   } else {
-    0
+    if not is_tie or to.given_longitude < from.given_longitude { -1 } else { 0 }
   }
 }
 
 fn add_cut(edit segments: List<Segment>, start: Point, end: Point, laps: Laps, rounding: Grid) {
-  proved require -half_turn <= span(start, end, laps) <= half_turn
+  proved require span(start, end, laps).abs() <= half_turn + slack
   claim if all_on_grid(old segments, rounding) { all_on_grid(segments, rounding) }
   claim segments.size >= old segments.size
   claim (segments.size == old segments.size) == round_together(start, end, rounding)
 
   from = rounding.round(start)
   to = rounding.round(end)
-  proof rounding.keeps_half_turn(start.x, end.x, from.x, to.x)
-  proof rounding.keeps_half_turn(end.x, start.x, to.x, from.x)
-  if laps == 0 { return add_segment(edit segments, from, to) }
+  if laps == 0 and (to.x - from.x).abs() <= half_turn {
+    return add_segment(edit segments, from, to)
+  }
+
+  // This is the date line, unless the ends of a span of 180 degrees have rounded apart. Then it's
+  // the prime meridian, where the span gets a point so that it doesn't look like a jump.
+  side = laps * half_turn
 
   // The latitude comes from the rounded ends, so that the cut doesn't put a kink in the segment.
   // If the whole segment is on the date line, it's drawn on the side where it ends.
-  side = laps * half_turn
   width = span(from, to, laps)
   y = if width == 0 {
     from.y

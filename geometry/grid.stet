@@ -38,7 +38,7 @@ pub spec fn Grid.has_all(self, points: [Point]) -> Bool {
 }
 
 // Halves round east and north. Unlike rounding them away from zero, that treats every part of the
-// map alike, so it can't stretch a segment of 180 degrees into a longer one.
+// map alike, so it can't stretch a segment of exactly 180 degrees into a longer one.
 pub fn Grid.round(self, point: Point) -> Point {
   claim @is_nearest(result.x, point.x) and @is_nearest(result.y, point.y)
 
@@ -52,7 +52,7 @@ fn Grid.nearest(self, units: Longitude) -> Longitude {
   rounded = (units + @step / 2).floor_div(@step) * @step
 
   // The poles are on the grid, so rounding can't go past one.
-  proof multiples_differ_by_a_step(quarter_turn, rounded, 0, @step)
+  proof multiples_differ_by_a_step(quarter_turn, rounded, @step)
   rounded
 }
 
@@ -60,21 +60,11 @@ pub spec fn Grid.is_nearest(self, rounded: Int, exact: Int) -> Bool {
   rounded % @step == 0 and -@step < 2 * (rounded - exact) <= @step
 }
 
-// Rounding can't move two longitudes from one side of being 180 degrees apart to the other.
-pub proof fn Grid.keeps_half_turn(self, a: Int, b: Int, rounded_a: Int, rounded_b: Int) {
-  require @is_nearest(rounded_a, a) and @is_nearest(rounded_b, b)
-  claim if b - a <= half_turn { rounded_b - rounded_a <= half_turn }
-  claim if b - a >= half_turn { rounded_b - rounded_a >= half_turn }
+proof fn multiples_differ_by_a_step(a: Int, b: Int, step: Int) {
+  require step > 0 and a % step == 0 and b % step == 0
+  claim a == b or (b - a).abs() >= step
 
-  multiples_differ_by_a_step(rounded_a, rounded_b, quarter_turn, @step)
-}
-
-proof fn multiples_differ_by_a_step(a: Int, b: Int, c: Int, step: Int) {
-  require step > 0 and a % step == 0 and b % step == 0 and c % step == 0
-  claim b - a == 2 * c or b - a >= 2 * c + step or b - a <= 2 * c - step
-
-  spec count = b / step - a / step - 2 * (c / step)
-  prove b - a - 2 * c == count * step
+  prove b - a == (b / step - a / step) * step
 }
 
 // The coordinate that is `part / whole` of the way from one to another, rounded down to a unit.

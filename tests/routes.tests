@@ -56,6 +56,14 @@ test "rounding neither turns a long segment round nor stretches it" {
   expect cut("-0.5 0, 179.5 0", 0) == "LineString [[0,0],[180,0]]"
 }
 
+test "one whose ends round further apart than 180 degrees gets a point in between" {
+  expect cut("-0.5000000000000001 0, 179.5 9", 0) == "LineString [[-1,0],[0,0],[180,9]]"
+}
+
+test "a segment that's longer in the twelfth place goes the short way" {
+  expect cut("-90 0, 90.000000000001 0") == "MultiLineString [[[-90,0],[-180,0]],[[180,0],[90,0]]]"
+}
+
 test "a route may go round the world" {
   feature = route(path("0 80, 120 80, -120 80, 0 80"))
   expect drawn(feature)
