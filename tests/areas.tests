@@ -106,6 +106,11 @@ test "a strip that flattens onto the date line is reported" {
   expect lost(outline, 0) == "merged_points(1), flattened"
 }
 
+test "an inlet that closes up is reported, even where the area is cut" {
+  mouth = each("175.1 9, 175 3, 174.9 9", "180.1 9, 180 3, 179.9 9", "179.9 9, 179.8 3, 179.7 9")
+  expect lost("170 0, 190 0, 190 9, {mouth}, 170 9", 0) == "flattened"
+}
+
 test "a neck that closes up leaves two pieces" {
   outline = "0 -2, 2 -0.1, 4 -0.1, 6 -2, 6 2, 4 0.1, 2 0.1, 0 2"
   expect cut(outline, 0)

@@ -74,6 +74,11 @@ test "so does a wall along the date line" {
   expect kinds(feature, 0) == "flattened, hole 0 flattened" and kinds(feature, 1) == ""
 }
 
+test "a hole's spike that closes up along the date line is reported" {
+  feature = pacific(["175 2, 180 2, 180 8, 179.9 4"])
+  expect kinds(feature, 0) == "hole 0 flattened" and kinds(feature, 1) == ""
+}
+
 test "a hole that sticks out only takes ground away" {
   feature = square(["7 7, 12 7, 12 12, 7 12"])
   expect drawn(feature) == "Polygon [[[0,0],[9,0],[9,7],[7,7],[7,9],[0,9],[0,0]]]"
