@@ -1,0 +1,86 @@
+// Areas that round to whole squares of one degree. Counting squares then says exactly what's ground
+// and what each ring lost, and the answer is the same on the date line as anywhere else.
+
+import mapwriter { CollapseKind, area, at }
+import random { Rng }
+import ./helpers { report }
+import ./model { winding }
+import ./scribbles { batch }
+
+// A square is named by its southwest corner, and a wall by the two squares that it's between.
+type Square = (Int, Int)
+type Wall = (Square, Square)
+
+const size = 6
+
+data Block { inside: Set<Square>, walls: List<Wall> }
+
+// A closed ring that turns at right angles, and often overlaps itself.
+fn pick_corners(edit rng: Rng) -> List<Square> {
+  turns = List.filled_by(2 + rng.below(3), _ => (rng.below(size + 1), rng.below(size + 1)))
+  var corners = List<Square>()
+  for i, (x, y) in turns { corners.extend([(x, y), (turns[(i + 1) % turns.size].0, y)]) }
+  corners + [corners[0]]
+}
+
+fn Block.new(corners: [Square]) -> Block {
+  var block = Block { inside: Set(), walls: [] }
+  ring = corners.map(((x, y)) => at(F64(x), F64(y)))
+  for x in 0..size {
+    for y in 0..size {
+      if winding(ring, at(F64(x) + 0.5, F64(y) + 0.5)) != 0 { block.inside.add((x, y)) }
+    }
+  }
+
+  for i in 1..corners.size {
+    ((west, south), (east, north)) =
+      (min(corners[i - 1], corners[i]), max(corners[i - 1], corners[i]))
+    for x in west..east { block.walls.push(((x, south - 1), (x, south))) }
+    for y in south..north { block.walls.push(((west - 1, y), (west, y))) }
+  }
+
+  block
+}
+
+// Whether the ring runs along a wall twice, or along one that doesn't have ground on just one side.
+fn Block.loses_a_wall(self, ground: Set<Square>) -> Bool {
+  Set.of(@walls).size < @walls.size or @walls.any(((a, b)) => ground.has(a) == ground.has(b))
+}
+
+// The first block is the outline.
+fn ground_of(blocks: [Block]) -> Set<Square> {
+  var ground = blocks[0].inside
+  for hole in blocks[1..] { ground = ground.difference(hole.inside) }
+  ground
+}
+
+// What's reported for each ring, if its corners are given a little off, around this longitude.
+fn kinds_by_ring(rings: [List<Square>], middle: Int, edit rng: Rng) -> List<List<CollapseKind>> {
+  given = rings.map(corners => corners[1..].map(((x, y)) => {
+    at(F64(middle - size / 2 + x) + 0.25 * F64(rng.below(3) - 1), F64(y))
+  }))
+
+  collapsed = report(area(given[0], given[1..]), 0)
+  List.filled_by(rings.size, ring => {
+    collapsed.filter(entry => entry.place.hole == Size.of(ring - 1)).map(entry => entry.kind)
+  })
+}
+
+test "the report says what became of each ring, wherever the area is" (seed: u32) {
+  for rng in take batch(seed) { check_blocks(rng) }
+}
+
+fn check_blocks(take rng: Rng) {
+  rings = List.filled_by(1 + rng.below(4), _ => pick_corners(edit rng))
+  blocks = rings.map(corners => Block(corners))
+  ground = ground_of(blocks)
+  if ground.is_empty() { return }
+
+  for middle in [0, 180] {
+    for ring, kinds in kinds_by_ring(rings, middle, edit rng) {
+      expect kinds.has(:vanished) == blocks[ring].inside.is_empty()
+      if kinds.has(:vanished) or kinds.has(:outside) { continue }
+      if blocks[ring].loses_a_wall(ground) { expect kinds.has(:flattened) }
+    }
+  }
+}
