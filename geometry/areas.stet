@@ -108,6 +108,9 @@ fn date_line_runs(boundary: [Edge]) -> List<Run> {
 
 // Segments along the date line are replaced when the cuts are closed, so Damage doesn't cover them.
 fn lost_along_date_line(path: Path, runs: [Run]) -> Bool {
+  // A spike or an inlet that has closed up may lie on a cut, which is written all the same.
+  if path.retraces_date_line() { return true }
+
   path.segments.any(segment => {
     if not segment.is_on_date_line() { return false }
     at = runs.partition_point(run => run.north < max(segment.from.y, segment.to.y))

@@ -1,6 +1,6 @@
 // Rounds a path, and cuts its segments where they cross the date line.
 
-import ./grid { Grid, Point, full_turn, half_turn }
+import ./grid { Grid, Latitude, Point, full_turn, half_turn }
 
 // A position that hasn't been rounded, and its degrees as they were given, before any wrapping.
 pub data Vertex { point: Point, given_longitude: F64, given_latitude: F64 }
@@ -30,6 +30,27 @@ pub data Path {
 
   // Crossings of the date line eastward, less those westward.
   laps: Int = 0,
+}
+
+// Whether the path runs along some stretch of the date line twice. It doesn't count if the path has
+// gone round the world in between, as the two ends of a band around it are both written.
+pub fn Path.retraces_date_line(self) -> Bool {
+  // Each has its longitude before any wrapping, in half turns, and then its south and north ends.
+  var stretches = List<(Int, Latitude, Latitude)>(), laps = 0
+  for at, segment in @segments {
+    if at > 0 { laps += (@segments[at - 1].to.x - segment.from.x).sign() }
+    if not segment.is_on_date_line() { continue }
+    (from, to) = (segment.from, segment.to)
+    stretches.push((2 * laps + from.x.sign(), min(from.y, to.y), max(from.y, to.y)))
+  }
+
+  stretches.sort()
+  for at in 1..stretches.size {
+    ((longitude, _, north), (next_longitude, next_south, _)) = (stretches[at - 1], stretches[at])
+    if next_longitude == longitude and next_south < north { return true }
+  }
+
+  false
 }
 
 // Floats that are 180 degrees apart can print as a little more or less, as 170.6 and 170.6 - 180.0

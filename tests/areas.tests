@@ -49,6 +49,12 @@ test "the whole world can be drawn, given a position halfway along" {
   expect lost("-180 -90, 180 -90, 180 90, -180 90") == "vanished"
 }
 
+test "a band around the world loses nothing where its ends meet" {
+  (west, east) = each(("-180", "180"), ("-179.9", "179.9"), ("180", "540"))
+  middle = if west == "180" { 360 } else { 0 }
+  expect lost("{west} 0, {middle} 0, {east} 0, {east} 9, {middle} 9, {west} 9", 0) == ""
+}
+
 test "an area that's half the world wide stays on its own half" {
   west = 170.6 - 180.0
   expect cut("{west} 0, 170.6 0, 170.6 9, {west} 9")
