@@ -63,6 +63,16 @@ test "a hole that isn't in the area is reported, and isn't drawn as ground" {
   expect kinds(feature) == "hole 1 outside"
 }
 
+test "a hole that takes away a whole piece isn't called outside" {
+  lagoon = pacific(["180.2 0.2, 189.8 0.2, 189.8 8.8, 180.2 8.8"])
+  expect drawn(lagoon, 0) == "Polygon [{west_piece}]"
+  expect kinds(lagoon, 0) == "flattened, hole 0 flattened"
+
+  atoll = area(path("0 0, 4 4, 8 0, 8 8, 4 4.2, 0 8"), [path("4.4 4.1, 7.8 0.4, 7.8 7.6")])
+  expect drawn(atoll, 0) == "Polygon [[[0,0],[4,4],[0,8],[0,0]]]"
+  expect kinds(atoll, 0) == "flattened, hole 0 flattened"
+}
+
 test "a wall that rounds to nothing opens the hole" {
   feature = square(["3 0.1, 6 0.1, 3 3"])
   expect drawn(feature, 0) == "Polygon [[[0,0],[3,0],[3,3],[6,0],[9,0],[9,9],[0,9],[0,0]]]"
