@@ -79,6 +79,10 @@ fn check_blocks(take rng: Rng) {
   for middle in [0, 180] {
     for ring, kinds in kinds_by_ring(rings, middle, edit rng) {
       expect kinds.has(:vanished) == blocks[ring].inside.is_empty()
+      if kinds.has(:outside) {
+        expect ground_of(blocks[..ring] + blocks[ring + 1..]) == ground
+      }
+
       if kinds.has(:vanished) or kinds.has(:outside) { continue }
       if blocks[ring].loses_a_wall(ground) { expect kinds.has(:flattened) }
     }
