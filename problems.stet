@@ -51,8 +51,8 @@ pub type CollapseKind =
   // The ring crossed itself or another, as given or once rounded, and was redrawn so as not to.
   | crossed
 
-  // The hole isn't written as a ring, as none of its edges is inside the area. It's outside the
-  // outline, or within other holes.
+  // The hole was left out, as the area is the same without it. It's outside the outline, or within
+  // other holes.
   | outside
 
 pub Collapse is Shown {

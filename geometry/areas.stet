@@ -39,11 +39,11 @@ pub fn draw(
   }
 
   runs = date_line_runs(boundary)
-  written = Set.of(boundary.filter_map(edge => edge.ring))
+  outside = holes_outside(enclosed, boundary, rounding)
   for ring, path in rings {
     kinds: List<CollapseKind> = if enclosed[ring].is_empty() {
       [:vanished]
-    } else if ring > 0 and not written.has(ring) {
+    } else if outside.has(ring) {
       [:outside]
     } else {
       changes(path, ring, damage, runs)
@@ -79,6 +79,29 @@ fn enclosed_by(path: Path, ring: RingId, rounding: Grid, edit damage: Damage) ->
 
   given = path.segments.map(segment => Edge(segment.from, segment.to, ring: ring))
   regions.boundary(given, winding => winding != 0, rounding, edit damage)
+}
+
+// The holes that have no edge on the boundary, and take no ground that the others would leave.
+fn holes_outside(enclosed: [List<Edge>], boundary: [Edge], rounding: Grid) -> Set<RingId> {
+  written = Set.of(boundary.filter_map(edge => edge.ring))
+  var outside = Set<RingId>()
+  for ring in 1..enclosed.size {
+    if not enclosed[ring].is_empty() and not written.has(ring) { outside.add(ring) }
+  }
+
+  if outside.is_empty() { return outside }
+
+  // Such a hole may still cover a whole piece. With these weights, the winding number is a hole's
+  // own id just where the ground is within the outline and that one hole.
+  var weighted = List<Edge>()
+  for ring, own in enclosed {
+    weight = if ring == 0 { -enclosed.size } else { edges.plus(enclosed.size, ring) }
+    weighted.append(own.map(edge => edge.with_weight(edge.weight.sign() * weight)))
+  }
+
+  windings = regions.windings(weighted, rounding)
+  outside.retain(ring => not windings.has(ring))
+  outside
 }
 
 // What happened to a ring that was written.

@@ -10,7 +10,7 @@ pub type RingId = Size
 pub type Weight = Int where -(1 << 56) <= it <= 1 << 56
 
 pub fn plus(a: Weight, b: Weight) -> Weight {
-  Weight.of(a + b) else panic("a weight is at most the number of edges")
+  Weight.of(a + b) else panic("an area has too few edges for its weights to overflow")
 }
 
 pub type Edge {

@@ -19,19 +19,12 @@ pub fn boundary(
 ) -> List<Edge> {
   claim if all_on_grid(given, rounding) { all_on_grid(result, rounding) }
 
-  var untangled = edges.merge(close_cuts(given), edit damage.flattened)
-  below = sweep.edges_below(untangled) else {
-    pieces = snap.fragments(untangled, rounding, edit damage.crossed)
-    untangled = edges.merge(pieces, edit damage.flattened)
-    sweep.edges_below(untangled) else panic("snap rounding leaves no tangles")
-  }
+  (untangled, winding_above) = untangle(given, rounding, edit damage)
 
-  var kept = List<Edge>(), winding_above = List<Weight>()
-  var turned = Set<RingId>(), has_unturned = false
+  var kept = List<Edge>(), turned = Set<RingId>(), has_unturned = false
   for index, edge in untangled {
-    under = if below[index] is some(other) { winding_above[other] } else { 0 }
-    over = plus(under, edge.weight)
-    winding_above.push(over)
+    over = winding_above[index]
+    under = over - edge.weight
     if is_inside(over) != is_inside(under) {
       weight = if is_inside(over) { 1 } else { -1 }
       kept.push(edge.with_weight(weight))
@@ -49,6 +42,34 @@ pub fn boundary(
   // turned.
   if has_unturned { damage.crossed.add_all(turned) }
   kept
+}
+
+// Each winding number other than 0 that some ground has, and perhaps 0 too.
+pub fn windings(given: [Edge], rounding: Grid) -> Set<Weight> {
+  var damage = Damage {}
+  (_, winding_above) = untangle(given, rounding, edit damage)
+  Set.of(winding_above)
+}
+
+// Returns edges that meet only at their ends, in sweep order, and the winding number above each.
+fn untangle(given: [Edge], rounding: Grid, edit damage: Damage) -> (List<Edge>, List<Weight>) {
+  claim result.0.size == result.1.size
+  claim if all_on_grid(given, rounding) { all_on_grid(result.0, rounding) }
+
+  var untangled = edges.merge(close_cuts(given), edit damage.flattened)
+  below = sweep.edges_below(untangled) else {
+    pieces = snap.fragments(untangled, rounding, edit damage.crossed)
+    untangled = edges.merge(pieces, edit damage.flattened)
+    sweep.edges_below(untangled) else panic("snap rounding leaves no tangles")
+  }
+
+  var winding_above = List<Weight>()
+  for index, edge in untangled {
+    under = if below[index] is some(other) { winding_above[other] } else { 0 }
+    winding_above.push(plus(under, edge.weight))
+  }
+
+  (untangled, winding_above)
 }
 
 // How much of the boundary runs north along each side of the map.
