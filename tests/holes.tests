@@ -63,6 +63,11 @@ test "a hole that isn't in the area is reported, and isn't drawn as ground" {
   expect kinds(feature) == "hole 1 outside"
 }
 
+test "so is one that lies against the outline, which loses nothing" {
+  south = each(-2, 2)
+  expect kinds(square(["9 {south}, 12 {south}, 12 5, 9 5"])) == "hole 0 outside"
+}
+
 test "a hole that takes away a whole piece isn't called outside" {
   lagoon = pacific(["180.2 0.2, 189.8 0.2, 189.8 8.8, 180.2 8.8"])
   expect drawn(lagoon, 0) == "Polygon [{west_piece}]"
