@@ -78,13 +78,21 @@ fn check_blocks(take rng: Rng) {
 
   for middle in [0, 180] {
     for ring, kinds in kinds_by_ring(rings, middle, edit rng) {
-      expect kinds.has(:vanished) == blocks[ring].inside.is_empty()
-      if kinds.has(:outside) {
-        expect ground_of(blocks[..ring] + blocks[ring + 1..]) == ground
-      }
+      block = blocks[ring]
+      expect kinds.has(:vanished) == block.inside.is_empty()
+      if kinds.has(:vanished) { continue }
 
-      if kinds.has(:vanished) or kinds.has(:outside) { continue }
-      if blocks[ring].loses_a_wall(ground) { expect kinds.has(:flattened) }
+      others = blocks[..ring] + blocks[ring + 1..]
+      if not block.inside.has_any(blocks[0].inside) { expect kinds == [:outside] }
+      if kinds.has(:outside) {
+        expect ring > 0 and ground_of(others) == ground
+      } else if block.loses_a_wall(ground) {
+        expect kinds.has(:flattened)
+      } else if ring == 0
+          or not others.any(other => other.walls.any(wall => block.walls.has(wall))) {
+        // If rings share a wall, it's only written for one of them, and the outline comes first.
+        expect not kinds.has(:flattened)
+      }
     }
   }
 }
