@@ -67,8 +67,9 @@ fn is_before(a: Edge, b: Edge) -> Bool {
   if turn != 0 { turn > 0 } else { a.high < b.high }
 }
 
-// Puts edges in sweep order, adds up those that coincide, and drops those that cancel out. The
-// rings that had such edges are added to `flattened`.
+// Puts edges in sweep order, adds up those that coincide, and drops those that cancel out. A
+// sum counts as an edge of the earliest ring that runs its way, and any other edge's ring is added
+// to `flattened`.
 pub fn merge(take edges: List<Edge>, edit flattened: Set<RingId>) -> List<Edge> {
   claim every rounding: Grid {
     if all_on_grid(old edges, rounding) { all_on_grid(result, rounding) }
@@ -78,11 +79,15 @@ pub fn merge(take edges: List<Edge>, edit flattened: Set<RingId>) -> List<Edge> 
 
   var merged = List<Edge>()
   for group in edges.chunks_by(edge => (edge.low, edge.high)) {
-    if group.size > 1 { flattened.extend(group.filter_map(edge => edge.ring)) }
     var weight: Weight = 0
     for edge in group { weight = plus(weight, edge.weight) }
-    if group.first_where(edge => edge.weight.sign() * weight > 0) is some(survivor) {
-      merged.push(survivor.with_weight(weight))
+    survivor = group.find_min_by(edge => (edge.weight.sign() != weight.sign(), edge.ring else -1))
+    for at, edge in group {
+      if at == survivor and weight != 0 {
+        merged.push(edge.with_weight(weight))
+      } else if edge.ring is some(ring) {
+        flattened.add(ring)
+      }
     }
   }
 

@@ -16,3 +16,11 @@ test "edges that coincide are added up, and their rings are noted" {
   expect merge(copy given[..], edit flattened) == [Edge(a, b, ring: 2), Edge(a, c, ring: 0)]
   expect flattened == Set.of([1, 3])
 }
+
+test "a sum belongs to the earliest ring that runs its way" {
+  (a, b) = (at(0, 0), at(1, 0))
+  var flattened = Set<RingId>()
+  given = [Edge(a, b, ring: 2), Edge(b, a, ring: 0), Edge(a, b, ring: 1)]
+  expect merge(copy given[..], edit flattened) == [Edge(a, b, ring: 1)]
+  expect flattened == Set.of([0, 2])
+}

@@ -42,9 +42,11 @@ fn Block.new(corners: [Square]) -> Block {
   block
 }
 
-// Whether the ring runs along a wall twice, or along one that doesn't have ground on just one side.
+// Whether the ring runs along a wall twice, or along one that doesn't divide both its own inside
+// and the ground from the rest.
 fn Block.loses_a_wall(self, ground: Set<Square>) -> Bool {
-  Set.of(@walls).size < @walls.size or @walls.any(((a, b)) => ground.has(a) == ground.has(b))
+  Set.of(@walls).size < @walls.size
+    or @walls.any(((a, b)) => @inside.has(a) == @inside.has(b) or ground.has(a) == ground.has(b))
 }
 
 // The first block is the outline.
