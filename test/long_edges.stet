@@ -1,18 +1,41 @@
 // Writes areas that have many long edges side by side, and checks that a single place where two
-// rings touch doesn't make that slow. Each takes under a second, and would take minutes if every
+// rings touch doesn't make that slow. Each takes about a second, and would take minutes if every
 // pair of edges were compared.
 
 import mapwriter { Position, area, at }
+import math { tau }
+import random
 
 data TooSlow { what: Text, time: Duration }
 
 const size = 100_000
 
-// Slanting teeth, as in a survey's swaths.
-fn comb() -> List<Position> {
+fn turned(x: F64, y: F64, angle: F64) -> Position {
+  at(x * angle.cos() - y * angle.sin(), x * angle.sin() + y * angle.cos())
+}
+
+// Parallel teeth, as in a survey's swaths. They are from `shortest` to 10 degrees long.
+fn comb(angle: F64, shortest: F64) -> List<Position> {
+  var rng = random.new(1)
+  teeth = List.filled_by(size, index => {
+    length = if index % 2 == 0 { 0.0 } else { shortest + (10.0 - shortest) * rng.float() }
+    turned(length, F64(index) / F64(size), angle)
+  })
+
+  teeth + [turned(-1.0, 1.0, angle), turned(-1.0, 0.0, angle)]
+}
+
+// Rays of all lengths, as in the ground that can be seen from a mast.
+fn star() -> List<Position> {
+  var rng = random.new(1)
+  List.filled_by(size, index => turned(1.0 + 9.0 * rng.float(), 0.0, tau * F64(index) / F64(size)))
+}
+
+// A strip that winds out in a square, and comes back beside itself.
+fn spiral() -> List<Position> {
   List.filled_by(size, index => {
-    across = F64(index / 2) * 0.0001
-    if index % 2 == 0 { at(across, 0.0) } else { at(across + 10.0, 10.0) }
+    (corner, offset) = if index < size / 2 { (index, 0.0) } else { (size - 1 - index, 0.0002) }
+    turned(1.0 + 0.0001 * F64(corner) + offset, 0.0, tau / 4.0 * F64(corner))
   })
 }
 
@@ -30,5 +53,12 @@ fn check(what: Str, outline: [Position]) {
 }
 
 fn main() {
-  check("the comb", comb() + [at(60.0, 10.0), at(60.0, -1.0), at(0.0, -1.0)])
+  for angle in [0.1, 0.8, 1.5, 2.3] {
+    for shortest in [10.0, 1.0] {
+      check("the comb at {angle} from {shortest}", comb(angle, shortest))
+    }
+  }
+
+  check("the star", star())
+  check("the spiral", spiral())
 }
