@@ -8,13 +8,14 @@ import ./bounds { Extent }
 import ./box_tree { BoxTree }
 import ./edges { Edge, RingId, all_on_grid }
 import ./grid { Grid, Point }
+import ./strips { Stroke }
 
 // The rings whose edges cross are added to `crossed`.
 pub fn fragments(edges: [Edge], rounding: Grid, edit crossed: Set<RingId>) -> List<Edge> {
   claim if all_on_grid(edges, rounding) { all_on_grid(result, rounding) }
 
   hot = hot_points(edges, rounding, edit crossed)
-  tree = BoxTree(hot.map(point => bounds.extent([point])))
+  tree = BoxTree(hot.map(point => Stroke { from: point, to: point }))
   margin = rounding.step / 2
 
   var pieces = List<Edge>()
@@ -22,7 +23,7 @@ pub fn fragments(edges: [Edge], rounding: Grid, edit crossed: Set<RingId>) -> Li
     invariant if all_on_grid(edges, rounding) { all_on_grid(pieces, rounding) }
 
     var stops = List<Point>()
-    for index in tree.search(extent => is_near(edge, extent, margin)) {
+    for index in tree.search(extent => is_near(edge, extent, margin), _ => true) {
       invariant every stop in stops { edge.low.x <= stop.x <= edge.high.x and hot.has(stop) }
 
       if enters_cell(edge, hot[index], margin) { stops.push(hot[index]) }
@@ -46,11 +47,13 @@ pub fn fragments(edges: [Edge], rounding: Grid, edit crossed: Set<RingId>) -> Li
 fn hot_points(edges: [Edge], rounding: Grid, edit crossed: Set<RingId>) -> List<Point> {
   claim if all_on_grid(edges, rounding) { rounding.has_all(result) }
 
-  tree = BoxTree(edges.map(edge => bounds.extent([edge.low, edge.high])))
+  strokes = edges.map(edge => Stroke { from: edge.low, to: edge.high })
+  tree = BoxTree(strokes)
   var hot = Set<Point>()
   for index, edge in edges {
     hot.extend([edge.low, edge.high])
-    for other in tree.search(extent => is_near(edge, extent, 0)) {
+    nearby = tree.search(extent => is_near(edge, extent, 0), strip => strip.meets(strokes[index]))
+    for other in nearby {
       if not edge.crosses(edges[other]) { continue }
       if edge.ring is some(ring) { crossed.add(ring) }
       if index < other { hot.add(rounding.round(crossing(edge, edges[other]))) }

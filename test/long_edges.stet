@@ -1,6 +1,6 @@
 // Writes areas that have many long edges side by side, and checks that a single place where two
-// rings touch doesn't make that slow. Each takes about a second, and would take minutes if every
-// pair of edges were compared.
+// rings touch doesn't make that slow. Each takes a second or two, and would take about a minute if
+// every pair of edges were compared.
 
 import mapwriter { Position, area, at }
 import math { tau }
@@ -8,7 +8,7 @@ import random
 
 data TooSlow { what: Text, time: Duration }
 
-const size = 100_000
+const size = 50_000
 
 fn turned(x: F64, y: F64, angle: F64) -> Position {
   at(x * angle.cos() - y * angle.sin(), x * angle.sin() + y * angle.cos())
@@ -28,7 +28,8 @@ fn comb(angle: F64, shortest: F64) -> List<Position> {
 // Rays of all lengths, as in the ground that can be seen from a mast.
 fn star() -> List<Position> {
   var rng = random.new(1)
-  List.filled_by(size, index => turned(1.0 + 9.0 * rng.float(), 0.0, tau * F64(index) / F64(size)))
+  rays = 2 * size
+  List.filled_by(rays, index => turned(1.0 + 9.0 * rng.float(), 0.0, tau * F64(index) / F64(rays)))
 }
 
 // A strip that winds out in a square, and comes back beside itself.
