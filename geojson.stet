@@ -30,12 +30,12 @@ pub spec fn Geometry.piece_count(self) -> Int {
 pub spec fn Geometry.is_within(self, box: Bounds) -> Bool {
   match self {
     :points(points) => box.holds_all(points)
-    :lines(lines) => every line in lines { box.holds_all(line.points) }
+    :lines(lines) => every line in lines { box.holds_path(line.points) }
     :polygons(polygons) => every polygon in polygons { polygon.is_within(box) }
   }
 }
 
-// There's a box if there's anything to put in it, and it holds every point.
+// There's a box if there's anything to put in it, and it holds every point and segment.
 pub spec fn is_box_of(bbox: Bounds?, geometries: [Geometry]) -> Bool {
   (bbox is none) == geometries.all(geometry => geometry.piece_count() == 0)
     and if bbox is some(box) {

@@ -21,6 +21,19 @@ pub spec fn Bounds.holds_all(self, points: [Point]) -> Bool {
   every point in points { @holds(point) }
 }
 
+// A box that reaches across the date line could hold both ends of a segment and miss its middle.
+pub spec fn Bounds.holds_path(self, points: [Point]) -> Bool {
+  @holds_all(points) and every i in 1..points.size { @holds_between(points[i - 1], points[i]) }
+}
+
+spec fn Bounds.holds_between(self, a: Point, b: Point) -> Bool {
+  every point: Point {
+    if min(a.x, b.x) <= point.x <= max(a.x, b.x) and min(a.y, b.y) <= point.y <= max(a.y, b.y) {
+      @holds(point)
+    }
+  }
+}
+
 pub spec fn Bounds.covers(self, extents: [Extent]) -> Bool {
   every piece in extents {
     every point: Point { not piece.holds(point) or @holds(point) }

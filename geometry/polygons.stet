@@ -24,7 +24,7 @@ pub spec fn all_on_grid(polygons: [Polygon], rounding: Grid) -> Bool {
 }
 
 pub spec fn Polygon.is_within(self, box: Bounds) -> Bool {
-  box.holds_all(@outline.points) and every hole in @holes { box.holds_all(hole.points) }
+  box.holds_path(@outline.points) and every hole in @holes { box.holds_path(hole.points) }
 }
 
 // The holes are counted too, so that the box doesn't depend on their being inside the outline.
