@@ -6,10 +6,22 @@
 - **What about an area that is closed along the pole itself?** It's refused if its longitudes make
   a full turn, as in the usual Antarctica, whose last edge goes from 180 straight to -180. It's
   written if it comes back along the pole in steps, such as 180, 0, -180, since its inside is plain.
+  A wedge that only has a corner on the pole, such as (170, 80), (-170, 80), (0, 90), is refused too
+  if that corner's longitude takes it round.
+- **Should an edge from -180 to 180 go across the map?** We say no, as those are the same place. So
+  the usual rectangle of the whole world vanishes, with its holes, and is reported. In a route such
+  an edge is dropped as a repeat, with no report. It could instead be drawn by way of longitude 0.
 - **What about a ring that crosses itself?** Rounding alone can cause that, so it isn't refused.
   Everything that it goes around is kept, as rings that don't cross, and the report says so.
 - **Has a neck collapsed if it rounds to a single point?** We say no. It leaves two pieces that
   touch, and isn't reported, since no part of the ring is left out. One that rounds to a line is.
+  Likewise a bay whose mouth rounds to a point becomes a hole, unreported. Reporting these would
+  take a new kind of entry.
+- **May one tangle move an area's other edges?** We say yes. If its rings cross anywhere, or a corner
+  lies on an edge, then all its edges that pass within half a step of a corner are bent through it.
+  Its border may then differ from a neighbor's by about that much, and a narrow neck may close to a
+  point, even far from the tangle. Neither is reported. Bending only the edges near a tangle would
+  take another way of untangling.
 
 ## Rules that must always hold
 1. No written segment jumps across the date line: none spans more than 180 degrees of longitude.
@@ -37,8 +49,11 @@
   turns away, such as -169.9 and 190.1, if the longitudes then agree to 13 places.
 - A ring starts at its westernmost point, or the southernmost of those. An area's pieces and holes
   are in the same order.
-- If an area's rings cross, or a corner lies on an edge, then all its edges that pass within half a
-  step of a corner are bent through it. Its border may then differ from a neighbor's by that much.
+- An edge that two rings share counts as the earlier one's, and the other ring is `:flattened`.
+- A hole that only crosses another ring at corners or along the date line is `:flattened`, and not
+  `:crossed`. One whose overlap with the area is too thin to write may be `:outside`.
+- A band around the world isn't reported where its ends meet on the date line. If they meet anywhere
+  else, they're joined, and it's `:flattened`.
 - The parts of `areas` aren't merged or checked against each other.
 - A bounding box reaches across the date line, with west greater than east, whenever that makes it
   narrower, even if none of its shapes crosses.

@@ -38,7 +38,7 @@ demo/main.stet also draws an area with holes. Run it with `stet run demo/main.st
 
 **Every segment goes the short way round,** in a straight line on the flat map. So one from -100 to
 100 crosses the Pacific, and one from -180 to 180 has no width. To go the long way, add a position
-in between.
+in between. One of 180 degrees goes the way that its longitudes are given.
 
 `write` fails with a `Refusal` if a ring encircles a pole, a latitude isn't from -90 to 90, or a
 longitude isn't finite. It has the `place` and the `reason`, and prints as an explanation.
@@ -73,8 +73,8 @@ that a position is valid, is only tested. mapwriter_spec.stet has the terms of t
 - **A point** is written at the nearest value, with halves going east and north, so equal points
   round identically. Routes and rings use the same rounding, but that their corners are the rounded
   positions, and that they follow the path or cover the ground that was given, is only tested.
-- **A bounding box** holds every point of its feature, or of the whole collection, and is only left
-  out if there are none. That it's the narrowest is only tested.
+- **A bounding box** holds every point and segment of its feature, or of the whole collection, and
+  is only left out if there are none. That it's the narrowest is only tested.
 - **`write` refuses** exactly when a position isn't valid, or a ring goes further one way in
   longitude than it comes back. The refusal's place and reason are only tested.
 - **The report** has each route that rounds to one place, each other route's count of merged
@@ -94,7 +94,7 @@ known to do that. `stet add` counts them as the package's 6 panics.
 - The edges link up into loops with no loose ends.
 - Each loop has an area.
 - Each hole has ground around it.
-- No count of overlapping edges passes 2^56.
+- No tally of overlapping edges or rings passes 2^56.
 
 ## What's tested
 
@@ -103,11 +103,15 @@ with a plain model. The tests check that they cover the same ground to within th
 holes are inside their outlines, that no rings cross, and that no part of a ring is lost unreported.
 Merged positions are counted as the model counts them, and a sound shape has nothing else in its
 report and keeps its rounded corners. For an area that's cut, that last check is only made at 6 and
-12 places. Dense tangles are tried at every precision.
+12 places. Dense tangles are tried at every precision, and so are computed spans of 180 degrees.
+
+For areas made of whole squares, on the date line and off it, counting the squares says which rings
+have to be reported as vanished, flattened or outside, and which mustn't be.
 
 Random collections of points, routes and areas with several parts are checked for their pieces, the
 places in their reports and refusals, and the narrowest bounding boxes.
 
 test/large.stet writes shapes of a million positions. Such an area takes about a second, or two if
 it's tangled. Time grows quadratically when very many edges span the same longitudes: an area that
-crosses the date line 400,000 times takes about 10 seconds.
+crosses the date line 400,000 times takes about 13 seconds. A tangled one with 100,000 long edges
+side by side takes 2 to 7, and test/long_edges.stet times shapes like that.

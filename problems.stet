@@ -51,7 +51,7 @@ pub type CollapseKind =
   // The ring crossed itself or another, as given or once rounded, and was redrawn so as not to.
   | crossed
 
-  // The hole was left out, as the area is the same without it. It's outside the outline, or within
+  // The hole was left out, as it takes no ground of its own. It's outside the outline, or within
   // other holes.
   | outside
 
