@@ -66,10 +66,8 @@ pub proof fn numeral_is_exact(units: Longitude, precision: Precision) {
   spec whole = signed_decimal(units.abs() / degree)
   spec rest = units.abs() % degree
   spec part = fraction(rest, unit_places)
-  prove rest % 10.power(unit_places - precision) == 0
   fraction_is_exact(rest, precision, unit_places)
   number_reads_back(units.abs() / degree, 0)
-  decimal_back(units.abs() / degree)
   prove are_digits(whole) and whole.size > 0
   prove (value_of_digits(whole, 10) * 10.power(part.size) + value_of_digits(part, 10)) * degree
     == units.abs() * 10.power(part.size)

@@ -63,8 +63,6 @@ pub spec fn Grid.is_nearest(self, rounded: Int, exact: Int) -> Bool {
 proof fn multiples_differ_by_a_step(a: Int, b: Int, step: Int) {
   require step > 0 and a % step == 0 and b % step == 0
   claim a == b or (b - a).abs() >= step
-
-  prove b - a == (b / step - a / step) * step
 }
 
 // The coordinate that is `part / whole` of the way from one to another, rounded down to a unit.
