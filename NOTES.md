@@ -17,11 +17,11 @@
   touch, and isn't reported, since no part of the ring is left out. One that rounds to a line is.
   Likewise a bay whose mouth rounds to a point becomes a hole, unreported. Reporting these would
   take a new kind of entry.
-- **May one tangle move an area's other edges?** We say yes. If its rings cross anywhere, or a corner
-  lies on an edge, then all its edges that pass within half a step of a corner are bent through it.
-  Its border may then differ from a neighbor's by about that much, and a narrow neck may close to a
-  point, even far from the tangle. Neither is reported. Bending only the edges near a tangle would
-  take another way of untangling.
+- **May one tangle move an area's other edges?** We say yes. If its rings cross anywhere, or a
+  corner lies on an edge, then all its edges that pass within half a step of a corner are bent
+  through it. Its border may then differ from a neighbor's by about that much, and a narrow neck may
+  close to a point, even far from the tangle. Neither is reported. Bending only the edges near a
+  tangle would take another way of untangling.
 
 ## Rules that must always hold
 1. No written segment jumps across the date line: none spans more than 180 degrees of longitude.
@@ -49,7 +49,7 @@
   turns away, such as -169.9 and 190.1, if the longitudes then agree to 13 places.
 - A ring starts at its westernmost point, or the southernmost of those. An area's pieces and holes
   are in the same order.
-- An edge that two rings share counts as the earlier one's, and the other ring is `:flattened`.
+- A written edge that two rings share counts as the earlier one's, so only the other is reported.
 - A hole that only crosses another ring at corners or along the date line is `:flattened`, and not
   `:crossed`. One whose overlap with the area is too thin to write may be `:outside`.
 - A band around the world isn't reported where its ends meet on the date line. If they meet anywhere
