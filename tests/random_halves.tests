@@ -37,6 +37,30 @@ fn check_route(take rng: Rng) {
   }
 }
 
+test "a route that rounding stretches past 180 degrees has no kink" (seed: u32) {
+  for rng in take batch(seed) { check_stretched(rng) }
+}
+
+// The east end is halfway between two values, and the west end is a hair short of halfway.
+fn check_stretched(take rng: Rng) {
+  precision: Precision = rng.below(12)
+  scale = 10.pow(precision)
+  east = F64.from_decimal(10 * (1 + rng.below(180 * scale - 2)) + 5, -precision - 1)
+  given: List<Position> = [
+    at(east - 180.0 - 1e-13, rng.float() * 180.0 - 90.0),
+    at(east, rng.float() * 180.0 - 90.0),
+  ]
+
+  for positions in [given, given.reversed()] {
+    line = model.pieces(member(route(positions), "geometry", precision), read_positions).join([])
+    expect line.size == 3 and line[1].longitude == 0.0
+
+    // The turn is the segment's width times how far the point is above or below it.
+    width = (model.exact(line[2]).0 - model.exact(line[0]).0).abs()
+    expect 2 * model.exact_turn(line[0], line[2], line[1]).abs() <= width * 10.pow(12 - precision)
+  }
+}
+
 test "an area that's 180 degrees wide covers the half that it was given" (seed: u32) {
   for rng in take batch(seed) { check_area(rng) }
 }

@@ -60,6 +60,13 @@ test "one whose ends round further apart than 180 degrees gets a point in betwee
   expect cut("-0.5000000000000001 0, 179.5 9", 0) == "LineString [[-1,0],[0,0],[180,9]]"
 }
 
+test "that point is on the segment" {
+  given = path("{170.605 - 180.0} 0, 170.605 60")
+  expect drawn(route(given), 2) == "LineString [[-9.4,0],[0,3.13],[170.61,60]]"
+  expect drawn(route(given.reversed()), 2) == "LineString [[170.61,60],[0,3.13],[-9.4,0]]"
+  expect kinds(route(each(given, given.reversed())), 2) == ""
+}
+
 test "a segment that's longer in the twelfth place goes the short way" {
   expect cut("-90 0, 90.000000000001 0") == "MultiLineString [[[-90,0],[-180,0]],[[180,0],[90,0]]]"
 }
