@@ -2,7 +2,7 @@
 
 import ../problems { Collapse, CollapseKind, Place, Refusal }
 import ./dateline { Path }
-import ./edges { Edge, RingId }
+import ./edges { Edge, RingId, Source }
 import ./grid { Grid, Latitude }
 import ./polygons { Polygon }
 import ./regions { Damage }
@@ -77,13 +77,17 @@ fn subtract(
 fn enclosed_by(path: Path, ring: RingId, rounding: Grid, edit damage: Damage) -> List<Edge> {
   claim if dateline.all_on_grid(path.segments, rounding) { edges.all_on_grid(result, rounding) }
 
-  given = path.segments.map(segment => Edge(segment.from, segment.to, ring: ring))
+  given = path.segments.map(segment => Edge(segment.from, segment.to, source: Source {
+    ring,
+    leg: segment.leg,
+  }))
+
   regions.boundary(given, winding => winding != 0, rounding, edit damage)
 }
 
 // The holes that have no edge on the boundary, and take no ground that the others would leave.
 fn holes_outside(enclosed: [List<Edge>], boundary: [Edge], rounding: Grid) -> Set<RingId> {
-  written = Set.of(boundary.filter_map(edge => edge.ring))
+  written = Set.of(boundary.filter_map(edge => edge.ring()))
   var outside = Set<RingId>()
   for ring in 1..enclosed.size {
     if not enclosed[ring].is_empty() and not written.has(ring) { outside.add(ring) }

@@ -7,8 +7,9 @@ pub data Vertex { point: Point, given_longitude: F64, given_latitude: F64 }
 
 pub spec fn is_short(from: Point, to: Point) -> Bool { -half_turn <= to.x - from.x <= half_turn }
 
-// A straight line on the flat map.
-pub type Segment { pub readonly from: Point, pub readonly to: Point }
+// A straight line on the flat map. It's all or part of a leg, which runs from the vertex with that
+// index to the next.
+pub type Segment { pub readonly from: Point, pub readonly to: Point, pub readonly leg: Size }
   claim is_short(@from, @to) and @from != @to
 
 pub spec fn all_on_grid(segments: [Segment], rounding: Grid) -> Bool {
@@ -19,7 +20,7 @@ pub fn Segment.is_on_date_line(self) -> Bool { @from.x == @to.x and @from.x.abs(
 
 // The date line is both sides of the map, so a segment along it can be drawn on either.
 pub fn Segment.on_other_side(self) -> Segment {
-  Segment { from: Point { ..@from, x: -@from.x }, to: Point { ..@to, x: -@to.x } }
+  Segment { ..self, from: Point { ..@from, x: -@from.x }, to: Point { ..@to, x: -@to.x } }
 }
 
 pub data Path {
@@ -118,7 +119,7 @@ pub fn follow(vertices: [Vertex], rounding: Grid) -> Path {
     laps = crossings(from, to)
     path.laps += laps
     size_before = path.segments.size
-    add_cut(edit path.segments, from.point, to.point, laps, rounding)
+    add_cut(edit path.segments, index - 1, from.point, to.point, laps, rounding)
     if has_moved(from, to) and path.segments.size == size_before { path.merged += 1 }
   }
 
@@ -162,7 +163,14 @@ fn crossings(from: Vertex, to: Vertex) -> Laps {
   }
 }
 
-fn add_cut(edit segments: List<Segment>, start: Point, end: Point, laps: Laps, rounding: Grid) {
+fn add_cut(
+  edit segments: List<Segment>,
+  leg: Size,
+  start: Point,
+  end: Point,
+  laps: Laps,
+  rounding: Grid,
+) {
   proved require span(start, end, laps).abs() <= half_turn + slack
   claim if all_on_grid(old segments, rounding) { all_on_grid(segments, rounding) }
   claim segments.size >= old segments.size
@@ -171,7 +179,7 @@ fn add_cut(edit segments: List<Segment>, start: Point, end: Point, laps: Laps, r
   from = rounding.round(start)
   to = rounding.round(end)
   if laps == 0 and (to.x - from.x).abs() <= half_turn {
-    return add_segment(edit segments, from, to)
+    return add_segment(edit segments, leg, from, to)
   }
 
   // This is the date line, unless the ends of a span of 180 degrees have rounded apart. Then it's
@@ -188,12 +196,12 @@ fn add_cut(edit segments: List<Segment>, start: Point, end: Point, laps: Laps, r
   }
 
   cut = rounding.round(Point { x: side, y })
-  add_segment(edit segments, from, Point { x: side, y: cut.y })
-  add_segment(edit segments, Point { x: -side, y: cut.y }, to)
+  add_segment(edit segments, leg, from, Point { x: side, y: cut.y })
+  add_segment(edit segments, leg, Point { x: -side, y: cut.y }, to)
 }
 
-fn add_segment(edit segments: List<Segment>, from: Point, to: Point) {
+fn add_segment(edit segments: List<Segment>, leg: Size, from: Point, to: Point) {
   proved require is_short(from, to)
 
-  if from != to { segments.push(Segment { from, to }) }
+  if from != to { segments.push(Segment { from, to, leg }) }
 }

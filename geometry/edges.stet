@@ -6,6 +6,9 @@ import ./grid { Grid, Point, half_turn }
 // Which of an area's rings something came from. The outline is 0, and its holes follow.
 pub type RingId = Size
 
+// The leg that an edge was drawn for, however it has since been rounded, cut or bent.
+pub data Source { ring: RingId, leg: Size }
+
 // How many times a boundary runs along an edge or around a point, which is negative for backward.
 pub type Weight = Int where -(1 << 56) <= it <= 1 << 56
 
@@ -22,24 +25,26 @@ pub type Edge {
   pub weight: Weight,
 
   // This is none for an edge that was added to close a cut.
-  pub ring: RingId?,
+  pub source: Source?,
 } where low < high
   claim is_short(@low, @high)
 
-pub fn Edge.new(from: Point, to: Point, weight: Weight = 1, ring: RingId? = none) -> Edge {
+pub fn Edge.new(from: Point, to: Point, weight: Weight = 1, source: Source? = none) -> Edge {
   require from != to
   proved require is_short(from, to)
 
   if from < to {
-    Edge { low: from, high: to, weight, ring }
+    Edge { low: from, high: to, weight, source }
   } else {
-    Edge { low: to, high: from, weight: -weight, ring }
+    Edge { low: to, high: from, weight: -weight, source }
   }
 }
 
 pub spec fn all_on_grid(edges: [Edge], rounding: Grid) -> Bool {
   every edge in edges { rounding.has(edge.low) and rounding.has(edge.high) }
 }
+
+pub fn Edge.ring(self) -> RingId? { @source?.ring }
 
 pub fn Edge.with_weight(self, weight: Weight) -> Edge { Edge { ..self, weight } }
 
@@ -81,11 +86,11 @@ pub fn merge(take edges: List<Edge>, edit flattened: Set<RingId>) -> List<Edge> 
   for group in edges.chunks_by(edge => (edge.low, edge.high)) {
     var weight: Weight = 0
     for edge in group { weight = plus(weight, edge.weight) }
-    survivor = group.find_min_by(edge => (edge.weight.sign() != weight.sign(), edge.ring else -1))
+    survivor = group.find_min_by(edge => (edge.weight.sign() != weight.sign(), edge.ring() else -1))
     for at, edge in group {
       if at == survivor and weight != 0 {
         merged.push(edge.with_weight(weight))
-      } else if edge.ring is some(ring) {
+      } else if edge.ring() is some(ring) {
         flattened.add(ring)
       }
     }

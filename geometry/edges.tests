@@ -1,4 +1,4 @@
-import ./samples { at }
+import ./samples { at, of_ring }
 
 test "edges that only touch don't cross" {
   edge = Edge(at(0, 0), at(4, 4))
@@ -12,15 +12,25 @@ test "edges that coincide are added up, and their rings are noted" {
   b = at(1, 0)
   c = at(0, 1)
   var flattened = Set<RingId>()
-  given = [Edge(a, c, ring: 0), Edge(b, c, ring: 1), Edge(a, b, ring: 2), Edge(c, b, ring: 3)]
-  expect merge(copy given[..], edit flattened) == [Edge(a, b, ring: 2), Edge(a, c, ring: 0)]
+  given = [
+    Edge(a, c, source: of_ring(0)),
+    Edge(b, c, source: of_ring(1)),
+    Edge(a, b, source: of_ring(2)),
+    Edge(c, b, source: of_ring(3)),
+  ]
+  expect merge(copy given[..], edit flattened)
+    == [Edge(a, b, source: of_ring(2)), Edge(a, c, source: of_ring(0))]
   expect flattened == Set.of([1, 3])
 }
 
 test "a sum belongs to the earliest ring that runs its way" {
   (a, b) = (at(0, 0), at(1, 0))
   var flattened = Set<RingId>()
-  given = [Edge(a, b, ring: 2), Edge(b, a, ring: 0), Edge(a, b, ring: 1)]
-  expect merge(copy given[..], edit flattened) == [Edge(a, b, ring: 1)]
+  given = [
+    Edge(a, b, source: of_ring(2)),
+    Edge(b, a, source: of_ring(0)),
+    Edge(a, b, source: of_ring(1)),
+  ]
+  expect merge(copy given[..], edit flattened) == [Edge(a, b, source: of_ring(1))]
   expect flattened == Set.of([0, 2])
 }

@@ -30,10 +30,10 @@ pub fn boundary(
       kept.push(edge.with_weight(weight))
       if weight == edge.weight.sign() {
         has_unturned = true
-      } else if edge.ring is some(ring) {
+      } else if edge.ring() is some(ring) {
         turned.add(ring)
       }
-    } else if edge.ring is some(ring) {
+    } else if edge.ring() is some(ring) {
       damage.flattened.add(ring)
     }
   }

@@ -37,7 +37,7 @@ pub fn fragments(edges: [Edge], rounding: Grid, edit crossed: Set<RingId>) -> Li
     prove every stop in stops { edge.low.x <= stop.x <= edge.high.x }
     prove if all_on_grid(edges, rounding) { rounding.has_all(stops) }
     for at in 1..stops.size {
-      pieces.push(Edge(stops[at - 1], stops[at], edge.weight, edge.ring))
+      pieces.push(Edge(stops[at - 1], stops[at], edge.weight, edge.source))
     }
   }
 
@@ -55,7 +55,7 @@ fn hot_points(edges: [Edge], rounding: Grid, edit crossed: Set<RingId>) -> List<
     nearby = tree.search(extent => is_near(edge, extent, 0), strip => strip.meets(strokes[index]))
     for other in nearby {
       if not edge.crosses(edges[other]) { continue }
-      if edge.ring is some(ring) { crossed.add(ring) }
+      if edge.ring() is some(ring) { crossed.add(ring) }
       if index < other { hot.add(rounding.round(crossing(edge, edges[other]))) }
     }
   }

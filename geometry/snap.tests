@@ -1,3 +1,4 @@
+import ./edges { Source }
 import ./samples { Corner, at, is_tangled, loose_edges, merged }
 
 fn snapped(ends: [(Corner, Corner)]) -> List<Edge> {
@@ -8,6 +9,14 @@ fn snapped(ends: [(Corner, Corner)]) -> List<Edge> {
 test "edges that cross are bent through the nearest point of the grid" {
   expect snapped([((0, 0), (3, 1)), ((0, 1), (3, 0))])
     == merged(loose_edges([((0, 0), (2, 1)), ((2, 1), (3, 1)), ((0, 1), (2, 1)), ((2, 1), (3, 0))]))
+}
+
+test "each fragment keeps its edge's source" {
+  (first, second) = (Source { ring: 0, leg: 4 }, Source { ring: 1, leg: 2 })
+  given = [Edge(at(0, 0), at(3, 1), source: first), Edge(at(0, 1), at(3, 0), source: second)]
+  var crossed = Set<RingId>()
+  expect fragments(given, Grid(0), edit crossed).filter_map(edge => edge.source)
+    == [first, first, second, second]
 }
 
 test "a cell has only its southwest corner" {
