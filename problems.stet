@@ -55,6 +55,10 @@ pub type CollapseKind =
   // other holes.
   | outside
 
+  // The ring is written touching itself or an earlier ring, at a point where they were apart as
+  // given. That happens to a neck, a bay's mouth, or the wall beside a hole.
+  | pinched
+
 pub Collapse is Shown {
   fn text(self) -> Text {
     explanation = match @kind {
@@ -63,6 +67,7 @@ pub Collapse is Shown {
       :flattened => "part of the ring was left out, as it has no width or is overlapped"
       :crossed => "the ring was redrawn where edges crossed"
       :outside => "left out, as it's outside the outline or within other holes"
+      :pinched => "a narrow part closed to a point"
     }
 
     "{@place}: {explanation}"

@@ -4,6 +4,7 @@ import ../problems { Collapse, CollapseKind, Place, Refusal }
 import ./dateline { Path }
 import ./edges { Edge, RingId, Source }
 import ./grid { Grid, Latitude }
+import ./pinches { Fate }
 import ./polygons { Polygon }
 import ./regions { Damage }
 
@@ -40,16 +41,23 @@ pub fn draw(
 
   runs = date_line_runs(boundary)
   outside = holes_outside(enclosed, boundary, rounding)
-  for ring, path in rings {
-    kinds: List<CollapseKind> = if enclosed[ring].is_empty() {
+  kinds: List<List<CollapseKind>> = List.filled_by(
+    rings.size,
+    ring => if enclosed[ring].is_empty() {
       [:vanished]
     } else if outside.has(ring) {
       [:outside]
     } else {
-      changes(path, ring, damage, runs)
-    }
+      changes(rings[ring], ring, damage, runs)
+    },
+  )
 
-    for kind in kinds { report.push(Collapse { place: place.of_ring(ring), kind }) }
+  pinched = pinches.find(rings, enclosed, boundary, kinds.map(fate), rounding)
+  for ring, own in kinds {
+    for kind in own { report.push(Collapse { place: place.of_ring(ring), kind }) }
+    if pinched.has(ring) {
+      report.push(Collapse { place: place.of_ring(ring), kind: :pinched })
+    }
   }
 
   drawn
@@ -115,6 +123,11 @@ fn changes(path: Path, ring: RingId, damage: Damage, runs: [Run]) -> List<Collap
   if damage.crossed.has(ring) { kinds.push(:crossed) }
   if damage.flattened.has(ring) or lost_along_date_line(path, runs) { kinds.push(:flattened) }
   kinds
+}
+
+fn fate(kinds: [CollapseKind]) -> Fate {
+  if kinds.any(kind => kind is :vanished | :outside) { return :left_out }
+  if kinds.any(kind => kind is :crossed | :flattened) { :redrawn } else { :whole }
 }
 
 // An unbroken stretch of the date line that's on the written boundary, on either side of the map.

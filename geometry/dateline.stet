@@ -24,6 +24,8 @@ pub fn Segment.on_other_side(self) -> Segment {
 }
 
 pub data Path {
+  // A ring has its first vertex again at the end.
+  vertices: List<Vertex> = [],
   segments: List<Segment> = [],
 
   // How many positions were rounded onto the one before them, which was somewhere else.
@@ -98,7 +100,7 @@ pub spec fn merged_count(vertices: [Vertex], rounding: Grid) -> Int {
   })
 }
 
-pub fn follow(vertices: [Vertex], rounding: Grid) -> Path {
+pub fn follow(take vertices: List<Vertex>, rounding: Grid) -> Path {
   claim all_on_grid(result.segments, rounding)
   claim vertices.is_empty()
     or travel(vertices)
@@ -123,7 +125,7 @@ pub fn follow(vertices: [Vertex], rounding: Grid) -> Path {
     if has_moved(from, to) and path.segments.size == size_before { path.merged += 1 }
   }
 
-  path
+  Path { ..path, vertices }
 }
 
 // Floats can differ by less than a unit, so the given degrees count too. But longitudes that are
@@ -146,6 +148,13 @@ pub fn follow_ring(vertices: [Vertex], rounding: Grid) -> Path {
 type Laps = Int where -1 <= it <= 1
 
 fn span(from: Point, to: Point, laps: Laps) -> Int { to.x + laps * full_turn - from.x }
+
+// How far east a leg goes, which is negative for west.
+pub fn leg_width(from: Vertex, to: Vertex) -> Int {
+  claim result.abs() <= half_turn + slack
+
+  span(from.point, to.point, crossings(from, to))
+}
 
 // A segment goes the short way round. If both ways are as long, it goes east when the given
 // longitude rises. This is decided before rounding, so that the precision can't change it.

@@ -19,6 +19,11 @@ pub data Point { x: Longitude, y: Latitude }
 
 pub Point is Ordered
 
+// The same for longitudes 180 and -180, which are one place.
+pub fn Point.on_globe(self) -> Point {
+  if @x == -half_turn { Point { ..self, x: half_turn } } else { self }
+}
+
 // The points that can be written at one precision. They are `step` units apart, and the date line
 // and the poles are among them.
 pub type Grid { pub readonly step: Int } where 10 <= step <= degree

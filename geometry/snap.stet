@@ -75,7 +75,7 @@ fn crossing(edge: Edge, other: Edge) -> Point {
 }
 
 // Whether the box overlaps the edge's own, and would touch its line if it grew by the margin.
-fn is_near(edge: Edge, box: Extent, margin: Int) -> Bool {
+pub fn is_near(edge: Edge, box: Extent, margin: Int) -> Bool {
   if box.east < edge.low.x or box.west > edge.high.x { return false }
   if box.north < min(edge.low.y, edge.high.y) or box.south > max(edge.low.y, edge.high.y) {
     return false

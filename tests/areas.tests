@@ -49,10 +49,11 @@ test "the whole world can be drawn, given a position halfway along" {
   expect lost("-180 -90, 180 -90, 180 90, -180 90") == "vanished"
 }
 
-test "a band around the world loses nothing where its ends meet" {
-  (west, east) = each(("-180", "180"), ("-179.9", "179.9"), ("180", "540"))
+test "a band around the world loses nothing where its ends meet, unless they were apart" {
+  (west, east, expected) =
+    each(("-180", "180", ""), ("-179.9", "179.9", "pinched"), ("180", "540", ""))
   middle = if west == "180" { 360 } else { 0 }
-  expect lost("{west} 0, {middle} 0, {east} 0, {east} 9, {middle} 9, {west} 9", 0) == ""
+  expect lost("{west} 0, {middle} 0, {east} 0, {east} 9, {middle} 9, {west} 9", 0) == expected
 }
 
 test "an area that's half the world wide stays on its own half" {

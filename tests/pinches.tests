@@ -77,3 +77,75 @@ test "routes aren't pinched, and nor are the parts of a feature by each other" {
   parts = ["0 0, 1.9 2, 0 4", "4 0, 2.1 2, 4 4"].map(outline => Area { outline: path(outline) })
   expect kinds(areas(parts), 0) == ""
 }
+
+test "a touch is judged to 13 places" {
+  expect lost(square, ["3 1e-13, 4 2, 2 2"]) == "hole 0 pinched"
+  expect lost(square, ["3 9e-14, 4 2, 2 2"]) == ""
+  expect kinds(shape("0 0, 1 1, 2 0, 2 2, 1 1.0000000000001, 0 2"), 12) == "pinched"
+  expect kinds(shape("0 0, 1 1, 2 0, 2 2, 1 1.00000000000009, 0 2"), 12) == ""
+  expect lost("0 0, 6 6, 0 6", ["3 3.0000000000001, 2 5, 1 4"]) == "hole 0 pinched"
+
+  // No decimal is exactly on this edge at that longitude.
+  outline = "0 0, 30 10, 0 10"
+  expect lost(outline, ["{each("9.1 3.033333333333333", "9.2 3.066666666666667")}, 9 8, 7 8"]) == ""
+  expect lost(outline, ["9.1 3.0333333333335, 9 8, 7 8"]) == "hole 0 pinched"
+}
+
+test "a corner that's on an edge across the date line touches as given" {
+  outline = "171 0, 189 6, 189 9, 171 9"
+  expect lost(outline, ["{each("180 3", "-180 3", "180.3 3.1", "183 4")}, 183 8, 176 8"]) == ""
+  expect lost(outline, ["{each("180 3.1", "179.9 3", "183 4.1")}, 183 8, 176 8"])
+    == "hole 0 pinched"
+}
+
+test "edges that overlapped had no gap to close" {
+  expect lost("0 0, 2 2.1, 4 0, 4 4, 2 1.9, 0 4") == ""
+  expect lost(square, ["3 -0.2, 4 2, 2 2"]) == ""
+}
+
+test "a touch as given doesn't hide a pinch of the same rings, or at the same point" {
+  expect lost(square, ["3 0, 4 3, 3 5.8, 2 3"]) == "hole 0 pinched"
+  expect lost(square, ["3 0, 2 2, 1 1", "3 0, 5 1, 4 2"]) == ""
+  expect lost(square, ["2.9 0, 2 2, 1 1", "3.1 0, 5 1, 4 2"]) == "hole 1 pinched"
+
+  // The touch at the hole's first corner opens, and the gap at the other end of that edge closes.
+  expect lost("0 0, 20 0, 20 9, 10 1.6, 0 9.6", ["5.25 5.4, 9.8 1.6, 3 3"]) == "hole 0 pinched"
+}
+
+test "a touch may be at any of the positions that merged" {
+  expect lost(square, ["2.8 0.2, 3 0, 3.2 0.2, 4 2, 2 2"]) == "hole 0 merged_points(2)"
+  expect lost(square, ["3.2 0.2, 4 2, 2 2, 2.8 0.2, 3 0"]) == "hole 0 merged_points(2)"
+  expect lost(square, ["3.2 0.2, 4 2, 2 2, 2.8 0.2, 3 0.1"])
+    == "hole 0 merged_points(2), hole 0 pinched"
+}
+
+test "a neck may close between two cuts, with no corner near" {
+  outline = "170 0, 189 1, 190 2, 171 1"
+  expect lost(outline) == "pinched" and kinds(shape(outline), 1) == ""
+}
+
+test "a wall may close against an edge along the date line, from either side" {
+  outline = "170 0, {each(180, -180)} 0, {each(180, -180)} 9, 170 9"
+  expect lost(outline, ["178 4, 179.9 5, 178 6"]) == "hole 0 pinched"
+  expect lost(pacific, ["178 5, 180 2, 180 8", "180.1 5, 182 4, 182 6"]) == "hole 1 pinched"
+  expect lost(pacific, ["178 5, 180 2, 180 8", "-180 5, 182 4, 182 6"]) == ""
+}
+
+test "a hole is pinched against what's written of a flattened outline" {
+  spiked = "170 0, 180 0, 180 9, 175 9, 175 12, 174.9 9, 170 9"
+  expect lost(spiked, [each("175 0.1, 176 2, 174 2", "178 4, 179.9 5, 178 6")])
+    == "flattened, hole 0 pinched"
+
+  expect lost(spiked, [each("175 0, 176 2, 174 2", "178 4, 180 5, 178 6")]) == "flattened"
+
+  // This edge folds back on itself, and the hole is on the innermost of its three layers.
+  expect lost("0 -0.2, 5 -0.2, 1 0, 1 0.2, 6 0.2, 6 6, 0 6", ["3 0.2, 4 2, 2 2"])
+    == "merged_points(1), flattened"
+}
+
+test "a hole isn't pinched against what was left out" {
+  x = each(175, 180)
+  inlet = "170 0, 190 0, 190 9, {x}.2 9, {x} 3, {x - 1}.9 9, 170 9"
+  expect lost(inlet, ["{x - 1}.7 6, {x - 2} 7, {x - 2} 5"]) == "flattened"
+  expect lost(square, ["3 -0.2, 4 -2, 2 -2", "3 0, 4 2, 2 2"]) == "hole 0 outside"
+}

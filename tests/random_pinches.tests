@@ -161,7 +161,7 @@ fn Trial.new(take rng: Rng) -> Trial {
   Trial { rings, middle, steps: written_steps(member(feature, "geometry", 0), middle), kinds }
 }
 
-fn has_pinch(kinds: [CollapseKind]) -> Bool { kinds.any(kind => "{kind}" == "pinched") }
+fn has_pinch(kinds: [CollapseKind]) -> Bool { kinds.has(:pinched) }
 
 fn is_whole(kinds: [CollapseKind]) -> Bool {
   not kinds.any(kind => kind is :vanished | :outside | :crossed | :flattened)

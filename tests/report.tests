@@ -75,4 +75,5 @@ test explained {
   :flattened        => "part of the ring was left out, as it has no width or is overlapped"
   :crossed          => "the ring was redrawn where edges crossed"
   :outside          => "left out, as it's outside the outline or within other holes"
+  :pinched          => "a narrow part closed to a point"
 }

@@ -1,0 +1,160 @@
+// What an area's rings were like near one written point, before they were rounded.
+
+import ./dateline { Path }
+import ./edges { RingId }
+import ./grid { Grid, Latitude, Point, full_turn, half_turn }
+
+// Legs aren't cut here, as that would move them. They run on past the date line instead.
+type Unwrapped = Int where -2 * full_turn <= it <= 2 * full_turn
+
+// `is_here` says whether it rounds to the written point.
+data Corner { x: Unwrapped, y: Latitude, is_here: Bool }
+data Leg { from: Corner, to: Corner }
+
+// The legs that a ring follows as it comes to the point and leaves it again. `ring` is none if
+// it's one that can't be pinched.
+pub type Pass { ring: RingId?, legs: List<Leg> = [] }
+
+pub fn Pass.new(ring: RingId?) -> Pass { Pass { ring } }
+
+// Goes back from a leg that's written at the place, to the one by which its ring arrived there.
+pub fn arrival(path: Path, leg: Size, place: Point, rounding: Grid) -> Size {
+  count = path.vertices.size - 1
+  var first = leg
+  for _ in 0..count {
+    if not leg_near(path, first, place, rounding).from.is_here { break }
+    first = (first - 1).floor_mod(count)
+  }
+
+  first
+}
+
+// Adds the legs from one that arrives at the place to the one that leaves it, which may be the
+// same.
+pub fn Pass.add_from(edit self, path: Path, first: Size, place: Point, rounding: Grid) {
+  for later in 0..path.vertices.size - 1 {
+    leg = leg_near(path, first + later, place, rounding)
+    @legs.push(leg)
+    if not leg.to.is_here { break }
+  }
+}
+
+// The index goes on round the ring.
+fn leg_near(path: Path, index: Int, place: Point, rounding: Grid) -> Leg {
+  require path.vertices.size > 1
+
+  at = index.floor_mod(path.vertices.size - 1)
+  (from, to) = (path.vertices[at], path.vertices[at + 1])
+  width = dateline.leg_width(from, to)
+  middle =
+    place.x + (from.point.x + width / 2 - place.x + half_turn).floor_mod(full_turn) - half_turn
+  x = middle - width / 2
+  Leg {
+    from: Corner { x, y: from.point.y, is_here: rounding.round(from.point).on_globe() == place },
+    to: Corner {
+      x: x + width,
+      y: to.point.y,
+      is_here: rounding.round(to.point).on_globe() == place,
+    },
+  }
+}
+
+// The passes through one point are in order of their rings. This adds a ring to `pinched` if
+// it has a pass that was apart from an earlier one.
+pub fn add_pinched(passes: [Pass], edit pinched: Set<RingId>) {
+  var uses = Map<Corner, Int>()
+  for pass in passes {
+    for leg in pass.legs {
+      if leg.to.is_here { uses.increment(leg.to) }
+    }
+  }
+
+  // Any number of rings may share a corner, so those that do aren't compared with each other.
+  var earlier = Map<Corner?, List<read Pass>>()
+  for pass in passes {
+    hub = pass.legs.filter(leg => leg.to.is_here).max_by(leg => uses.get(leg.to) else 0)?.to
+    if pass.ring is some(ring) and not pinched.has(ring) {
+      was_apart = earlier.any((corner, group) => {
+        (hub is none or corner != hub) and group.any(other => not any_meet(pass.legs, other.legs))
+      })
+
+      if was_apart { pinched.add(ring) }
+    }
+
+    earlier.get_or_insert(hub, []).push(pass)
+  }
+}
+
+// On a coarse grid, a pass may have thousands of legs. So this halves the lists in turn, and only
+// compares each half with what's in the box around it.
+// allow(deep-input): each level halves one of the lists.
+fn any_meet(legs: [Leg], others: [Leg]) -> Bool {
+  decreases legs.size + others.size
+
+  if min(legs.size, others.size) <= 8 {
+    return legs.any(leg => others.any(other => leg.meets(other)))
+  }
+
+  (start, end) = (legs[..legs.size / 2], legs[legs.size / 2..])
+  any_meet(near(others, start), start) or any_meet(near(others, end), end)
+}
+
+// The legs whose boxes overlap the one around the others.
+fn near(legs: [Leg], others: [Leg]) -> List<Leg> {
+  require others.size > 0
+  claim result.size <= legs.size
+
+  var whole = others[0].box()
+  for other in others { whole = whole.union(other.box()) }
+  legs.filter(leg => leg.box().overlaps(whole))
+}
+
+// Whether there was no gap between them to close. Legs that only touch have to do so at this point,
+// since they may be apart here and share a corner far away.
+fn Leg.meets(self, other: Leg) -> Bool {
+  if not @box().overlaps(other.box()) { return false }
+
+  var touch: Corner? = none
+  for corner in [@from, @to, other.from, other.to] {
+    if not (@has(corner) and other.has(corner)) { continue }
+    is_overlap = touch is some(previous) and previous != corner
+    if corner.is_here or is_overlap { return true }
+    touch = corner
+  }
+
+  touch is none and @separates(other) and other.separates(self)
+}
+
+// Whether the corner is less than a unit from the leg, due north, south, east or west. Positions
+// are only read to a unit, so one that's a third of the way along may not be exactly on it.
+fn Leg.has(self, corner: Corner) -> Bool {
+  length = max((@to.x - @from.x).abs(), (@to.y - @from.y).abs())
+  @box().overlaps(corner.box()) and @side_of(corner).abs() < length
+}
+
+fn Leg.separates(self, other: Leg) -> Bool {
+  @side_of(other.from).sign() * @side_of(other.to).sign() < 0
+}
+
+fn Leg.side_of(self, corner: Corner) -> i128 {
+  i128(@to.x - @from.x) * (corner.y - @from.y) - i128(@to.y - @from.y) * (corner.x - @from.x)
+}
+
+data Frame { west: Unwrapped, south: Latitude, east: Unwrapped, north: Latitude }
+
+fn Corner.box(self) -> Frame { Frame { west: @x, south: @y, east: @x, north: @y } }
+
+fn Leg.box(self) -> Frame { @from.box().union(@to.box()) }
+
+fn Frame.union(self, other: Frame) -> Frame {
+  Frame {
+    west: min(@west, other.west),
+    south: min(@south, other.south),
+    east: max(@east, other.east),
+    north: max(@north, other.north),
+  }
+}
+
+fn Frame.overlaps(self, other: Frame) -> Bool {
+  @west <= other.east and other.west <= @east and @south <= other.north and other.south <= @north
+}
