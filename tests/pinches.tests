@@ -149,3 +149,15 @@ test "a hole isn't pinched against what was left out" {
   expect lost(inlet, ["{x - 1}.7 6, {x - 2} 7, {x - 2} 5"]) == "flattened"
   expect lost(square, ["3 -0.2, 4 -2, 2 -2", "3 0, 4 2, 2 2"]) == "hole 0 outside"
 }
+
+test "a gap that a bent edge closes along the date line is a pinch" {
+  outline = "176 -3.5, 179.75 -6, 185.5 -5.75, 185.5 6, 179.75 -6, 179.75 5.5"
+  expect lost(outline) == ""
+  expect lost(outline, ["180.25 -5.25, 179.75 -6, 185.5 -0.5, 180 -5.75, 181.25 -4"])
+    == "pinched, hole 0 outside"
+}
+
+test "a corner that touched one edge is pinched if it's written on another" {
+  outline = "-4.25 -4.5, -5.75 -6, 5.5 -5.75, 5.5 6, -5.75 5.5"
+  expect lost(outline, ["4 -1, 5.25 4, -5.5 -5.75"]) == "hole 0 pinched"
+}

@@ -114,6 +114,8 @@ fn visits_of(ring: Int, corners: Ring, middle: Int) -> List<Visit> {
   visits
 }
 
+fn steps_from(visit: Visit) -> List<Side> { visit.neighbors.map(other => (visit.point, other)) }
+
 fn touch_as_given(a: [Side], b: [Side], point: Spot) -> Bool {
   a.any(one => b.any(other => shared_spots(one, other).any(spot => rounded(spot) == point)))
 }
@@ -167,13 +169,30 @@ fn is_whole(kinds: [CollapseKind]) -> Bool {
   not kinds.any(kind => kind is :vanished | :outside | :crossed | :flattened)
 }
 
+fn Trial.is_written(self, step: Side) -> Bool { @steps.has(step) or @steps.has((step.1, step.0)) }
+
+// The steps of the rings that are written whole, in both directions, before any are bent.
+fn Trial.whole_steps(self) -> Set<Side> {
+  var steps = Set<Side>()
+  for ring, corners in @rings {
+    if is_whole(@kinds[ring]) {
+      steps.extend(visits_of(ring, corners, @middle).flat_map(steps_from))
+    }
+  }
+
+  steps
+}
+
 test "an area that didn't touch itself is pinched just if it's written touching" (seed: u32) {
   for rng in take batch(seed) { check_touches(Trial(rng)) }
 }
 
 // This holds however edges were bent.
 fn check_touches(trial: Trial) {
+  // A ring's own step along the date line only cancels out if another edge is against it.
   is_touching = Set.of(trial.steps.map(step => step.0)).size < trial.steps.size
+    or trial.whole_steps().any(((a, b)) => a.0 == 0 and b.0 == 0 and not trial.is_written((a, b)))
+
   is_pinched = trial.kinds.any(has_pinch)
   if is_pinched { expect is_touching }
 
@@ -190,6 +209,12 @@ test "a ring is pinched just if it meets itself or an earlier one where they wer
 }
 
 fn check_rings(trial: Trial) {
+  // An area that vanishes has one entry for all of its rings.
+  if trial.steps.is_empty() {
+    expect trial.kinds.join([]) == [:vanished]
+    return
+  }
+
   var visits = List<Visit>()
   for ring, corners in trial.rings {
     if not trial.kinds[ring].any(kind => kind is :vanished | :outside) {
@@ -198,12 +223,18 @@ fn check_rings(trial: Trial) {
   }
 
   // The model doesn't bend edges.
-  walked = Set.of(visits.flat_map(visit => visit.neighbors.map(other => (visit.point, other))))
+  walked = Set.of(visits.flat_map(steps_from))
   if not walked.has_all(trial.steps) { return }
 
-  visits.retain(visit => visit.neighbors.any(other => {
-    trial.steps.has((visit.point, other)) or trial.steps.has((other, visit.point))
-  }))
+  // A redrawn ring is only written where it has a step that isn't a whole ring's. If there are
+  // several, the text doesn't say whose a step is, so only pinches between whole rings are certain.
+  is_exact = trial.kinds.count(kinds => kinds.has(:crossed) or kinds.has(:flattened)) <= 1
+  taken = trial.whole_steps()
+  visits.retain(
+    visit => is_whole(trial.kinds[visit.ring])
+      or (is_exact
+        and steps_from(visit).any(step => trial.is_written(step) and not taken.has(step)))
+  )
 
   var pinched = Set<Int>()
   for i, visit in visits {
@@ -220,6 +251,8 @@ fn check_rings(trial: Trial) {
   }
 
   for ring, kinds in trial.kinds {
-    expect has_pinch(kinds) == (is_whole(kinds) and pinched.has(ring))
+    if is_exact or pinched.has(ring) or not is_whole(kinds) {
+      expect has_pinch(kinds) == (is_whole(kinds) and pinched.has(ring))
+    }
   }
 }
