@@ -1,4 +1,4 @@
-import mapwriter { Area, Feature, Precision, area, areas, route }
+import mapwriter { Area, Feature, Precision, area, areas, at, route }
 import ./helpers { drawn, kinds, member, path, report }
 import ./model
 
@@ -109,7 +109,8 @@ test "a touch as given doesn't hide a pinch of the same rings, or at the same po
   expect lost(square, ["2.9 0, 2 2, 1 1", "3.1 0, 5 1, 4 2"]) == "hole 1 pinched"
 
   // The touch at the hole's first corner opens, and the gap at the other end of that edge closes.
-  expect lost("0 0, 20 0, 20 9, 10 1.6, 0 9.6", ["5.25 5.4, 9.8 1.6, 3 3"]) == "hole 0 pinched"
+  x = each("5.25", "5.2500000000001")
+  expect lost("0 0, 20 0, 20 9, 10 1.6, 0 9.6", ["{x} 5.4, 9.8 1.6, 3 3"]) == "hole 0 pinched"
 }
 
 test "a touch may be at any of the positions that merged" {
@@ -138,15 +139,18 @@ test "a hole is pinched against what's written of a flattened outline" {
 
   expect lost(spiked, [each("175 0, 176 2, 174 2", "178 4, 180 5, 178 6")]) == "flattened"
 
+  eastern = "-170 0, -180 0, -180 9, -175 9, -175 12, -174.9 9, -170 9"
+  expect lost(eastern, ["-178 4, -179.9 5, -178 6"]) == "flattened, hole 0 pinched"
+
   // This edge folds back on itself, and the hole is on the innermost of its three layers.
   expect lost("0 -0.2, 5 -0.2, 1 0, 1 0.2, 6 0.2, 6 6, 0 6", ["3 0.2, 4 2, 2 2"])
     == "merged_points(1), flattened"
 }
 
 test "a hole isn't pinched against what was left out" {
-  x = each(175, 180)
+  (x, y) = (each(175, 180), each(3, 6))
   inlet = "170 0, 190 0, 190 9, {x}.2 9, {x} 3, {x - 1}.9 9, 170 9"
-  expect lost(inlet, ["{x - 1}.7 6, {x - 2} 7, {x - 2} 5"]) == "flattened"
+  expect lost(inlet, ["{x - 1}.7 {y}, {x - 2} 7, {x - 2} 5"]) == "flattened"
   expect lost(square, ["3 -0.2, 4 -2, 2 -2", "3 0, 4 2, 2 2"]) == "hole 0 outside"
 }
 
@@ -160,4 +164,32 @@ test "a gap that a bent edge closes along the date line is a pinch" {
 test "a corner that touched one edge is pinched if it's written on another" {
   outline = "-4.25 -4.5, -5.75 -6, 5.5 -5.75, 5.5 6, -5.75 5.5"
   expect lost(outline, ["4 -1, 5.25 4, -5.5 -5.75"]) == "hole 0 pinched"
+}
+
+test "an edge that's bent onto the date line can be touched from the other side" {
+  // The hole with a corner on the outline is the tangle, and the other one bends the edge.
+  outline = "179 0, 180 10, 185 10, 180 9, 188 0, 188 14, 170 14, 170 0"
+  holes = ["170 5, 172 4, 172 6", "180 7, 179 -10, 180 -10"]
+  expect lost(outline, holes[..1]) == ""
+  expect lost(outline, holes) == "pinched, hole 1 outside"
+
+  // This hole is bent by its own tangle, before it's taken from the outline.
+  bent = "179 0, 180 10, 176 10, 172 4, 174 12, 172 12, 172 -15, 180 -15, 180 7, 179 -10, 176 -2"
+  expect lost("160 -20, 200 -20, 200 20, 160 20", [bent, "180 9, 184 8, 184 10"])
+    == "hole 0 pinched, hole 1 pinched"
+}
+
+test "the ends of a band around the world are like any other edges" {
+  band = "-180 0, 0 0, 180 0, 180 9, 0 9, -180 9"
+  expect lost(band, ["178 4, 180 5, 178 6"]) == ""
+  expect lost(band, ["178 4, 179.9 5, 178 6"]) == "hole 0 pinched"
+  expect lost("-179.9 5, -90 0, 90 0, 179.9 5, 90 9, -90 9") == "pinched"
+}
+
+test "a touch is found anywhere among many positions that merge" {
+  (touch, gap) = (each(0..40), each(0.0, 0.01))
+  south = List.filled_by(41, i => at(F64(i) / 100.0 - 0.005, -0.1))
+  north = List.filled_by(40, i => at(F64(i) / 100.0, if i == touch { gap - 0.1 } else { 0.1 }))
+  outline = path("-3 3, -3 -3") + south + path("3 -3, 3 3") + north.reversed()
+  expect kinds(area(outline), 0) == "merged_points(79)" + if gap > 0.0 { ", pinched" } else { "" }
 }
