@@ -85,10 +85,9 @@ fn subtract(
 fn enclosed_by(path: Path, ring: RingId, rounding: Grid, edit damage: Damage) -> List<Edge> {
   claim if dateline.all_on_grid(path.segments, rounding) { edges.all_on_grid(result, rounding) }
 
-  given = path.segments.map(segment => Edge(segment.from, segment.to, source: Source {
-    ring,
-    leg: segment.leg,
-  }))
+  given = path.segments.map(segment => {
+    Edge(segment.from, segment.to, source: Source { ring, leg: segment.leg })
+  })
 
   regions.boundary(given, winding => winding != 0, rounding, edit damage)
 }

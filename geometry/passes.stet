@@ -13,9 +13,22 @@ data Leg { from: Corner, to: Corner }
 
 // The legs that a ring follows as it comes to the point and leaves it again. `ring` is none if
 // it's one that can't be pinched.
-pub type Pass { ring: RingId?, legs: List<Leg> = [] }
+pub type Pass { ring: RingId?, legs: List<Leg> }
 
-pub fn Pass.new(ring: RingId?) -> Pass { Pass { ring } }
+// Follows the ring from each leg that arrives at the place to the one that leaves, which may be the
+// same one.
+pub fn Pass.new(ring: RingId?, path: Path, arrivals: [Size], place: Point, rounding: Grid) -> Pass {
+  var legs = List<Leg>()
+  for first in arrivals {
+    for later in 0..path.vertices.size - 1 {
+      leg = leg_near(path, first + later, place, rounding)
+      legs.push(leg)
+      if not leg.to.is_here { break }
+    }
+  }
+
+  Pass { ring, legs }
+}
 
 // Goes back from a leg that's written at the place, to the one by which its ring arrived there.
 pub fn arrival(path: Path, leg: Size, place: Point, rounding: Grid) -> Size {
@@ -29,17 +42,8 @@ pub fn arrival(path: Path, leg: Size, place: Point, rounding: Grid) -> Size {
   first
 }
 
-// Adds the legs from one that arrives at the place to the one that leaves it, which may be the
-// same.
-pub fn Pass.add_from(edit self, path: Path, first: Size, place: Point, rounding: Grid) {
-  for later in 0..path.vertices.size - 1 {
-    leg = leg_near(path, first + later, place, rounding)
-    @legs.push(leg)
-    if not leg.to.is_here { break }
-  }
-}
-
-// The index goes on round the ring.
+// The leg as it was given, moved by whole turns to be near the place. The index goes on round the
+// ring.
 fn leg_near(path: Path, index: Int, place: Point, rounding: Grid) -> Leg {
   require path.vertices.size > 1
 

@@ -32,23 +32,26 @@ pub fn find(
   var junctions = Map<Point, List<Pass>>()
   for ring, path in reverse rings {
     visits = written.get(ring) else []
-    if fates[ring] == :whole {
-      all = visits + visits_along_date_line(path, enclosed[ring], stops)
-      for Visit { place, leg } in arrivals(path, all, rounding) {
-        var pass = Pass(ring)
-        pass.add_from(path, leg, place, rounding)
-        junctions.get_or_insert(place, []).push(pass)
+    match fates[ring] {
+      :whole => {
+        along = visits_along_date_line(path, enclosed[ring], stops)
+        for Visit { place, leg } in arrivals(path, visits + along, rounding) {
+          pass = Pass(ring, path, [leg], place, rounding)
+          junctions.get_or_insert(place, []).push(pass)
+        }
       }
-    } else if fates[ring] == :redrawn {
-      // Any of its legs that come near may be part of what's written, so they make one pass.
-      var places = Set.of(visits.map(visit => visit.place) + shores(enclosed[ring], stops))
-      places.retain(place => junctions.has(place))
-      nearby = arrivals(path, visits_near(path, places.keys(), rounding), rounding)
-      for place, group in nearby.group_by(visit => visit.place) {
-        var pass = Pass(none)
-        for visit in group { pass.add_from(path, visit.leg, place, rounding) }
-        junctions.get_or_insert(place, []).push(pass)
+      :redrawn => {
+        var places = Set.of(visits.map(visit => visit.place) + shores(enclosed[ring], stops))
+        places.retain(place => junctions.has(place))
+
+        // Any of its legs that come near may be part of what's written, so they make one pass.
+        nearby = arrivals(path, visits_near(path, places.keys(), rounding), rounding)
+        for place, group in nearby.group_by(visit => visit.place) {
+          pass = Pass(none, path, group.map(visit => visit.leg), place, rounding)
+          junctions.get_or_insert(place, []).push(pass)
+        }
       }
+      :left_out => {}
     }
   }
 
@@ -63,10 +66,12 @@ pub fn find(
 
 // One visit for each time that the ring comes to a place, by the leg that brings it there.
 fn arrivals(path: Path, visits: [Visit], rounding: Grid) -> List<Visit> {
-  Set.of(visits.map(visit => Visit {
-    ..visit,
-    leg: passes.arrival(path, visit.leg, visit.place, rounding),
-  })).keys()
+  var found = Set<Visit>()
+  for Visit { place, leg } in visits {
+    found.add(Visit { place, leg: passes.arrival(path, leg, place, rounding) })
+  }
+
+  found.keys()
 }
 
 // Edges only meet at their ends. So a touch is at a point that two of them leave, or on the date
