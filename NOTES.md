@@ -1,27 +1,7 @@
 # Notes
 
 ## Open questions
-- **Is a route round the world "a shape that encircles a pole"?** We say no, and write it. A route
-  has no inside to be unsure of. Only an area's outline or hole is refused.
-- **What about an area that is closed along the pole itself?** It's refused if its longitudes make
-  a full turn, as in the usual Antarctica, whose last edge goes from 180 straight to -180. It's
-  written if it comes back along the pole in steps, such as 180, 0, -180, since its inside is plain.
-  A wedge that only has a corner on the pole, such as (170, 80), (-170, 80), (0, 90), is refused too
-  if that corner's longitude takes it round.
-- **Should an edge from -180 to 180 go across the map?** We say no, as those are the same place. So
-  the usual rectangle of the whole world vanishes, with its holes, and is reported. In a route such
-  an edge is dropped as a repeat, with no report. It could instead be drawn by way of longitude 0.
-- **What about a ring that crosses itself?** Rounding alone can cause that, so it isn't refused.
-  Everything that it goes around is kept, as rings that don't cross, and the report says so.
-- **Has a neck collapsed if it rounds to a single point?** We say no. It leaves two pieces that
-  touch, and isn't reported, since no part of the ring is left out. One that rounds to a line is.
-  Likewise a bay whose mouth rounds to a point becomes a hole, unreported. Reporting these would
-  take a new kind of entry.
-- **May one tangle move an area's other edges?** We say yes. If its rings cross anywhere, or a
-  corner lies on an edge, then all its edges that pass within half a step of a corner are bent
-  through it. Its border may then differ from a neighbor's by about that much, and a narrow neck may
-  close to a point, even far from the tangle. Neither is reported. Bending only the edges near a
-  tangle would take another way of untangling.
+None.
 
 ## Rules that must always hold
 1. No written segment jumps across the date line: none spans more than 180 degrees of longitude.
@@ -32,8 +12,29 @@
 5. Nothing collapses without being in the report.
 6. An area that encircles a pole is refused, with an explanation.
 7. A bounding box holds everything that it's written for.
+8. If an area that was sound as given is written with a neck, a mouth or a wall closed, the report
+   says so.
+9. Nothing is called pinched unless a gap that was given has closed.
 
 ## Other rules
+- A route round the world is written. Only an area's outline or hole can encircle a pole.
+- A ring whose longitudes make a full turn is refused. That includes the usual Antarctica, whose
+  last edge goes from 180 straight to -180, and a wedge whose corner on the pole takes it round,
+  such as (170, 80), (-170, 80), (0, 90). One that comes back along the pole in steps, such as 180,
+  0, -180, is written.
+- An edge from -180 to 180 has no width, since data that's already cut has such edges. So the usual
+  rectangle of the whole world vanishes, and is reported. A route drops such an edge as a repeat.
+- A ring that crosses itself is redrawn and reported. Everything that it goes around is kept.
+- One tangle may bend an area's other edges. If its rings cross anywhere, or a corner lies on an
+  edge, each edge that passes within half a step of a corner is bent through it. That's only
+  reported if something collapses by it.
+- A ring is pinched whether rounding closed the gap or a bent edge did. Longitudes 180 and -180 are
+  one place for this, but a cut is never itself a pinch, even where it leaves pieces that touch.
+- A touch is there as given if, with positions read to 13 places, a corner is less than 1e-13 from
+  the other edge, due north, south, east or west. That only excuses those two parts of the boundary,
+  at the point that the corner rounds to. Edges that crossed or overlapped as given had no gap.
+- A hole can be pinched against what's written of a crossed or flattened ring, unless it touched
+  any part of that ring there as given. It isn't pinched against anything that was left out.
 - A coordinate is rounded as the decimal that it prints as, so 1.005 is a half and becomes 1.01.
 - The precision stops at 12 places, since an F64 is good for 15 digits and a longitude uses three.
 - A segment of 180 degrees, give or take 4e-13 for the error in floats, goes east if the given
@@ -52,8 +53,9 @@
 - A written edge that two rings share counts as the earlier one's, so only the other is reported.
 - A hole that only crosses another ring at corners or along the date line is `:flattened`, and not
   `:crossed`. One whose overlap with the area is too thin to write may be `:outside`.
-- A band around the world isn't reported where its ends meet on the date line. If they meet anywhere
-  else, they're joined, and it's `:flattened`.
+- A band around the world whose ends are written meeting on the date line is `:pinched` if they were
+  apart as given, even if they meet along a line, and otherwise isn't reported. If they meet along a
+  line anywhere else, they're joined, and it's `:flattened`.
 - The parts of `areas` aren't merged or checked against each other.
 - A bounding box reaches across the date line, with west greater than east, whenever that makes it
   narrower, even if none of its shapes crosses.

@@ -54,6 +54,11 @@ Each `Collapse` has a `place` (the feature, its part and perhaps a hole, counted
 | `:flattened` | Part of a ring was left out, such as a spike with no width, or the wall between a hole and the outside. |
 | `:crossed` | A ring crossed itself or another, as given or once rounded, and was redrawn so as not to. |
 | `:outside` | A hole is outside its outline or within other holes, and was left out. |
+| `:pinched` | A neck, a bay's mouth or the wall beside a hole closed to a point. The ring is written touching itself, or another ring of its area, where they were apart as given. |
+
+Where two rings touch, only the later one is pinched. The outline comes first, and then the holes in
+order. A ring gets one `:pinched` at most, after any `:merged_points`, and none if it has any other
+kind of entry. Routes aren't pinched.
 
 ## What's proved
 
@@ -79,8 +84,8 @@ that a position is valid, is only tested. mapwriter_spec.stet has the terms of t
   longitude than it comes back. The refusal's place and reason are only tested.
 - **The report** has each route that rounds to one place, each other route's count of merged
   positions, and each area of a feature that has nothing left, all at the right place. Telling a
-  merged position from an exact repeat is only tested. So is the rest of the report, and that it
-  has no false entries.
+  merged position from an exact repeat is only tested. So is the rest of the report, including
+  pinches, and that it has no false entries.
 - **Every loop ends,** and no index, conversion or sum in the package can fail, apart from the checks
   below.
 
@@ -104,9 +109,15 @@ holes are inside their outlines, that no rings cross, and that no part of a ring
 Merged positions are counted as the model counts them, and a sound shape has nothing else in its
 report and keeps its rounded corners. For an area that's cut, that last check is only made at 6 and
 12 places. Dense tangles are tried at every precision, and so are computed spans of 180 degrees.
+If rounding stretches such a span, the point that it gets is checked to be on the segment.
 
 For areas made of whole squares, on the date line and off it, counting the squares says which rings
 have to be reported as vanished, flattened or outside, and which mustn't be.
+
+Random areas whose corners are on or beside their other edges are written at 0 places, on the date
+line and off it. A pinch has to be a touch in the text, and if nothing touched as given, a touch in
+the text has to be reported. Where no edge was bent, a walk along each ring says which are pinched.
+Which ring is pinched by a bent edge, and judging to 13 places, are tested by examples.
 
 Random collections of points, routes and areas with several parts are checked for their pieces, the
 places in their reports and refusals, and the narrowest bounding boxes.
@@ -115,3 +126,8 @@ test/large.stet writes shapes of a million positions. Such an area takes about a
 it's tangled. Time grows quadratically when very many edges span the same longitudes: an area that
 crosses the date line 400,000 times takes about 13 seconds. A tangled one with 100,000 long edges
 side by side takes 2 to 7, and test/long_edges.stet times shapes like that.
+
+test/pinches.stet times areas with up to 100,000 touches, which add about a microsecond each. Time
+is quadratic if thousands of rings come to one written point, and either all overlapped there as
+given or touch a flattened ring that comes there as often: 20,000 of the latter take 4 seconds. It
+can also be for thousands of slanting edges that interleave within one step of a touch.
