@@ -39,28 +39,44 @@ pub fn draw(
     return drawn
   }
 
-  runs = date_line_runs(boundary)
-  outside = holes_outside(enclosed, boundary, rounding)
-  kinds: List<List<CollapseKind>> = List.filled_by(
-    rings.size,
-    ring => if enclosed[ring].is_empty() {
-      [:vanished]
-    } else if outside.has(ring) {
-      [:outside]
-    } else {
-      changes(rings[ring], ring, damage, runs)
-    },
-  )
-
-  pinched = pinches.find(rings, enclosed, boundary, kinds.map(fate), rounding)
-  for ring, own in kinds {
-    for kind in own { report.push(Collapse { place: place.of_ring(ring), kind }) }
-    if pinched.has(ring) {
-      report.push(Collapse { place: place.of_ring(ring), kind: :pinched })
-    }
+  for ring, kinds in kinds_by_ring(rings, enclosed, boundary, damage, rounding) {
+    for kind in kinds { report.push(Collapse { place: place.of_ring(ring), kind }) }
   }
 
   drawn
+}
+
+// What's reported for each ring of an area that was written.
+fn kinds_by_ring(
+  rings: [Path],
+  enclosed: [List<Edge>],
+  boundary: [Edge],
+  damage: Damage,
+  rounding: Grid,
+) -> List<List<CollapseKind>> {
+  require enclosed.size == rings.size
+
+  runs = date_line_runs(boundary)
+  outside = holes_outside(enclosed, boundary, rounding)
+  var kinds = List<List<CollapseKind>>()
+  for ring, path in rings {
+    kinds.push(
+      if enclosed[ring].is_empty() {
+        [:vanished]
+      } else if outside.has(ring) {
+        [:outside]
+      } else {
+        changes(path, ring, damage, runs)
+      }
+    )
+  }
+
+  pinched = pinches.find(rings, enclosed, boundary, kinds.map(fate), rounding)
+  for ring, edit own in kinds {
+    if pinched.has(ring) { own.push(:pinched) }
+  }
+
+  kinds
 }
 
 // Everything has been cut by now, so a hole that crosses the date line becomes a notch in each
