@@ -15,6 +15,9 @@ None.
 8. If an area that was sound as given is written with a neck, a mouth or a wall closed, the report
    says so.
 9. Nothing is called pinched unless a gap that was given has closed.
+10. A curved feature is written within its tolerance of the true arcs, give or take the rounding.
+11. A curved leg is drawn the same in both directions.
+12. Rules 1 to 9 hold for a curved feature too, as if its added positions had been given.
 
 ## Other rules
 - A route round the world is written. Only an area's outline or hole can encircle a pole.
@@ -61,3 +64,21 @@ None.
   narrower, even if none of its shapes crosses.
 - Properties keep their order and aren't rounded. Setting one again replaces it. A float that isn't
   finite is written as a string, such as "NaN".
+
+### Great circles
+- A tolerance's limits, 0.000001 and 1, are allowed. Ends that are exactly 0.001 degrees from being
+  opposite, measured over the globe, are refused.
+- A bad tolerance is refused first, even on a feature with no parts. Then each route or ring in turn
+  is checked for bad positions and then for opposite ends. Encircling a pole comes after an area's
+  other faults.
+- An arc joins the positions as they're read to 13 places, before rounding. Longitudes whole turns
+  apart give the same arc if they then agree to 13 places.
+- A leg whose ends round to one point gets no positions, not even on the date line. So a curved
+  route vanishes just when the straight one does.
+- Apart from a cut or a corner at a pole, no position is added that would round onto the date line.
+  So a leg is cut at the same place in both directions.
+- If a given position rounds onto the date line, its leg may run along the line to where the arc
+  crosses. Like any stretch of a route along the line, that's written on the side that the route
+  came from, so its 180 may be -180 in the other direction.
+- A corner at a pole keeps the longitude that it was given. If that isn't between its neighbors',
+  the ring doubles back along the pole, and is `:flattened`.
