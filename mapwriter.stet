@@ -11,8 +11,10 @@ part mapwriter_spec
 
 import json { Json }
 import ./geojson { Geometry, is_box_of }
+import ./geometry/arcs { Tolerance }
 import ./geometry/areas as area_drawing
 import ./geometry/bounds { Bounds, Extent }
+import ./geometry/curves
 import ./geometry/dateline { Path, Vertex }
 import ./geometry/grid { Grid, Point }
 import ./geometry/polygons { Polygon }
@@ -40,14 +42,22 @@ pub data Area { outline: List<Position>, holes: List<List<Position>> = [] }
 type Shape = points(List<Position>) | routes(List<List<Position>>) | areas(List<Area>)
 
 // A shape and its properties. The id and the properties' values are kept as JSON.
-pub type Feature { shape: Shape, id: Text? = none, properties: Map<Text, Text> = Map() }
+pub type Feature {
+  shape: Shape,
+  id: Text? = none,
+  properties: Map<Text, Text> = Map(),
+
+  // In degrees, as it was given. It's none unless the feature follows great circles.
+  tolerance: F64? = none,
+}
 
 pub fn point(position: Position) -> Feature { points([position]) }
 
 // Several points that share their properties.
 pub fn points(take positions: List<Position>) -> Feature { Feature { shape: :points(positions) } }
 
-// A route goes the short way round from each position to the next, in a straight line on the map.
+// A route goes the short way round from each position to the next, in a straight line on the map
+// unless it's asked to follow great circles.
 pub fn route(take positions: List<Position>) -> Feature { routes([positions]) }
 
 // Several routes that share their properties.
@@ -70,12 +80,18 @@ pub fn Feature.with_id(take self, id: Str) -> Feature { Feature { ..self, id: js
 
 pub fn Feature.with_numeric_id(take self, id: Int) -> Feature { Feature { ..self, id: "{id}" } }
 
+// Has each leg follow the shorter great-circle arc on a sphere, to within a tolerance of 0.000001
+// to 1 degree on the flat map. It replaces any earlier tolerance, and has no effect on points.
+pub fn Feature.with_great_circles(take self, tolerance: F64) -> Feature {
+  Feature { ..self, tolerance }
+}
+
 pub data Written { geojson: Text, collapsed: List<Collapse> }
 
 // Writes a FeatureCollection that has each of the features, in order. A feature of which nothing
 // remains keeps its properties, and has a null geometry.
 pub fn write(features: [Feature], precision: Precision) -> Written fails Refusal {
-  claim fails == features.any(feature => feature.shape.is_refused())
+  claim fails == features.any(feature => feature.is_refused())
   claim if succeeds {
     any sheet: Sheet {
       sheet.shows(features, Grid(precision))
@@ -88,7 +104,7 @@ pub fn write(features: [Feature], precision: Precision) -> Written fails Refusal
   var texts = List<Text>(), extents = List<Extent>(), collapsed = List<Collapse>()
   spec var figures: List<Figure> = []
   for index, feature in features {
-    invariant every done in features[..index] { not done.shape.is_refused() }
+    invariant every done in features[..index] { not done.is_refused() }
     invariant figures.size == index and texts.size == index
     invariant every i in 0..index { texts[i] == figures[i].text(features[i]) }
     invariant every i in 0..index {
@@ -102,7 +118,8 @@ pub fn write(features: [Feature], precision: Precision) -> Written fails Refusal
       }
     }
 
-    geometry = draw(feature.shape, index, rounding, edit collapsed)
+    tolerance = read_tolerance(feature, index)
+    geometry = draw(feature.shape, tolerance, index, rounding, edit collapsed)
     own = geometry.extents()
     bbox = bounds.around(own)
     texts.push(geojson.feature(feature.id, feature.properties, geometry, bbox))
@@ -117,8 +134,14 @@ pub fn write(features: [Feature], precision: Precision) -> Written fails Refusal
   Written { geojson: text, collapsed }
 }
 
-fn draw(shape: Shape, feature: Size, rounding: Grid, edit report: List<Collapse>) -> Geometry {
-  claim fails == shape.is_refused()
+fn draw(
+  shape: Shape,
+  tolerance: Tolerance?,
+  feature: Size,
+  rounding: Grid,
+  edit report: List<Collapse>,
+) -> Geometry {
+  claim fails == shape.is_refused(tolerance is not none)
   claim if succeeds { shape.is_drawn_as(result, rounding) }
   claim if succeeds { shape.is_reported(feature, result, rounding, report) }
   claim every entry in old report { report.has(entry) }
@@ -135,7 +158,8 @@ fn draw(shape: Shape, feature: Size, rounding: Grid, edit report: List<Collapse>
     :routes(parts) => {
       var drawn = List<Line>()
       for part, positions in parts {
-        drawn.append(draw_route(positions, Place { feature, part }, rounding, edit report))
+        place = Place { feature, part }
+        drawn.append(draw_route(positions, tolerance, place, rounding, edit report))
       }
 
       :lines(drawn)
@@ -145,7 +169,7 @@ fn draw(shape: Shape, feature: Size, rounding: Grid, edit report: List<Collapse>
       for part, given in parts {
         invariant drawn.size > 0 or every done in 0..part { has_vanished(feature, done, report) }
 
-        drawn.append(draw_area(given, Place { feature, part }, rounding, edit report))
+        drawn.append(draw_area(given, tolerance, Place { feature, part }, rounding, edit report))
       }
 
       :polygons(drawn)
@@ -155,11 +179,12 @@ fn draw(shape: Shape, feature: Size, rounding: Grid, edit report: List<Collapse>
 
 fn draw_route(
   positions: [Position],
+  tolerance: Tolerance?,
   place: Place,
   rounding: Grid,
   edit report: List<Collapse>,
 ) -> List<Line> {
-  claim fails == not are_valid(positions)
+  claim fails == is_refused_route(positions, tolerance is not none)
 
   // A route is never left out without being reported.
   claim if succeeds and result.is_empty() { report.has(Collapse { place, kind: :vanished }) }
@@ -174,7 +199,7 @@ fn draw_route(
 
   claim if succeeds { route_drawing.all_on_grid(result, rounding) }
 
-  path = dateline.follow(read_vertices(positions, place), rounding)
+  path = curves.follow(read_vertices(positions, place), tolerance, place, rounding)
   if path.segments.is_empty() {
     report.push(Collapse { place, kind: :vanished })
   } else if path.merged > 0 {
@@ -186,21 +211,32 @@ fn draw_route(
 
 fn draw_area(
   given: Area,
+  tolerance: Tolerance?,
   place: Place,
   rounding: Grid,
   edit report: List<Collapse>,
 ) -> List<Polygon> {
-  claim fails == is_refused_area(given)
+  claim fails == is_refused_area(given, tolerance is not none)
   claim if succeeds and result.is_empty() { report.has(Collapse { place, kind: :vanished }) }
   claim every entry in old report { report.has(entry) }
   claim if succeeds { polygons.all_on_grid(result, rounding) }
 
-  var rings: List<Path> = [dateline.follow_ring(read_vertices(given.outline, place), rounding)]
+  outline = curves.follow_ring(read_vertices(given.outline, place), tolerance, place, rounding)
+  var rings: List<Path> = [outline]
   for hole, positions in given.holes {
-    rings.push(dateline.follow_ring(read_vertices(positions, Place { ..place, hole }), rounding))
+    own = Place { ..place, hole }
+    rings.push(curves.follow_ring(read_vertices(positions, own), tolerance, own, rounding))
   }
 
   area_drawing.draw(rings, place, rounding, edit report)
+}
+
+fn read_tolerance(given: Feature, feature: Size) -> Tolerance? {
+  claim fails == given.has_bad_tolerance()
+  claim if succeeds { (result is none) == (given.tolerance is none) }
+
+  degrees = try given.tolerance
+  arcs.tolerance(degrees) else fail Refusal { place: Place { feature }, reason: :bad_tolerance }
 }
 
 fn read_vertices(positions: [Position], place: Place) -> List<Vertex> {

@@ -80,20 +80,36 @@ spec fn is_about(entry: Collapse, feature: Int, part: Int) -> Bool {
   entry.place.feature == feature and entry.place.part == part and entry.place.hole is none
 }
 
-spec fn Shape.is_refused(self) -> Bool {
+spec fn Feature.is_refused(self) -> Bool {
+  @has_bad_tolerance() or @shape.is_refused(@tolerance is not none)
+}
+
+spec fn Feature.has_bad_tolerance(self) -> Bool {
+  @tolerance is some(degrees) and arcs.tolerance(degrees) is none
+}
+
+spec fn Shape.is_refused(self, is_curved: Bool) -> Bool {
   match self {
     :points(parts) => not are_valid(parts)
-    :routes(parts) => any positions in parts { not are_valid(positions) }
-    :areas(parts) => any given in parts { is_refused_area(given) }
+    :routes(parts) => any positions in parts { is_refused_route(positions, is_curved) }
+    :areas(parts) => any given in parts { is_refused_area(given, is_curved) }
   }
 }
 
-spec fn is_refused_area(given: Area) -> Bool {
-  is_refused_ring(given.outline) or any hole in given.holes { is_refused_ring(hole) }
+spec fn is_refused_route(positions: [Position], is_curved: Bool) -> Bool {
+  not are_valid(positions) or (is_curved and curves.has_opposite_ends(vertices_of(positions)))
 }
 
-spec fn is_refused_ring(ring: [Position]) -> Bool {
-  not are_valid(ring) or dateline.encircles_pole(vertices_of(ring))
+spec fn is_refused_area(given: Area, is_curved: Bool) -> Bool {
+  is_refused_ring(given.outline, is_curved)
+    or any hole in given.holes { is_refused_ring(hole, is_curved) }
+}
+
+spec fn is_refused_ring(ring: [Position], is_curved: Bool) -> Bool {
+  vertices = vertices_of(ring)
+  not are_valid(ring)
+    or dateline.encircles_pole(vertices)
+    or (is_curved and curves.has_opposite_ends(vertices + vertices.first_items(1)))
 }
 
 spec fn are_valid(positions: [Position]) -> Bool {

@@ -16,8 +16,14 @@ pub Place is Shown {
 // Why nothing was written.
 pub data Refusal { place: Place, reason: Reason }
 
-// The number is the index of the position in its route or ring, and is 0 for a point.
-pub type Reason = bad_longitude(Size) | bad_latitude(Size) | encircles_pole
+// The number is the index of the position in its route or ring, and is 0 for a point. For a leg,
+// it's that of its first position.
+pub type Reason =
+  | bad_longitude(Size)
+  | bad_latitude(Size)
+  | encircles_pole
+  | bad_tolerance
+  | opposite_ends(Size)
 
 pub Refusal is Shown {
   fn text(self) -> Text {
@@ -28,6 +34,9 @@ pub Refusal is Shown {
       :encircles_pole => "the ring goes all the way round in longitude, so it encircles a pole, "
         + "and either side of it could be the inside. Split the area into sectors that meet at the "
         + "pole. If it isn't meant to go round, add positions to any edge that spans over 180 degrees"
+      :bad_tolerance => "the tolerance for great circles isn't from 0.000001 to 1 degree"
+      :opposite_ends(index) => "the leg from position {index} ends on the opposite side of the "
+        + "globe, so a great circle could go any way round. Add a position in between"
     }
 
     "{@place}: {explanation}"

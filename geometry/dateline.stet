@@ -100,14 +100,20 @@ pub spec fn merged_count(vertices: [Vertex], rounding: Grid) -> Int {
   })
 }
 
+// The path goes as far round the world as these vertices do, and has lost what they lose.
+pub spec fn Path.is_drawn_for(self, given: [Vertex], rounding: Grid) -> Bool {
+  all_on_grid(@segments, rounding)
+    and @segments.is_empty() == rounds_to_one_place(given, rounding)
+    and @merged == merged_count(given, rounding)
+    and if given.is_empty() {
+      @laps == 0
+    } else {
+      travel(given) == given[given.size - 1].point.x + @laps * full_turn - given[0].point.x
+    }
+}
+
 pub fn follow(take vertices: List<Vertex>, rounding: Grid) -> Path {
-  claim all_on_grid(result.segments, rounding)
-  claim vertices.is_empty()
-    or travel(vertices)
-      == vertices[vertices.size - 1].point.x + result.laps * full_turn - vertices[0].point.x
-  claim if vertices.is_empty() { result.laps == 0 }
-  claim result.segments.is_empty() == rounds_to_one_place(vertices, rounding)
-  claim result.merged == merged_count(vertices, rounding)
+  claim result.is_drawn_for(vertices, rounding)
 
   var path = Path {}
   for index in 1..vertices.size {
@@ -134,14 +140,6 @@ fn has_moved(from: Vertex, to: Vertex) -> Bool {
   (to.point.x - from.point.x) % full_turn != 0
     or from.given_latitude != to.given_latitude
     or 0.0 < (to.given_longitude - from.given_longitude).abs() < 180.0
-}
-
-// A ring may repeat its first vertex at the end, but doesn't have to.
-pub fn follow_ring(vertices: [Vertex], rounding: Grid) -> Path {
-  claim all_on_grid(result.segments, rounding)
-  claim (result.laps != 0) == encircles_pole(vertices)
-
-  follow(vertices + vertices.first_items(1), rounding)
 }
 
 // 1 for crossing the date line eastward, -1 for westward, and 0 for not crossing it.

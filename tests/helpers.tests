@@ -1,5 +1,5 @@
 import json
-import mapwriter { Collapse, Feature, Position, Precision, at }
+import mapwriter { Collapse, Feature, Position, Precision, area, at, route }
 
 // Reads positions that are written as in "170 0, -170 10".
 pub fn path(text: Str) -> List<Position> {
@@ -7,6 +7,14 @@ pub fn path(text: Str) -> List<Position> {
     numbers = pair.words().map(word => word.to_float() else panic("not a number"))
     at(numbers[0], numbers[1])
   })
+}
+
+pub fn curved_route(positions: Str, tolerance: F64 = 0.01) -> Feature {
+  route(path(positions)).with_great_circles(tolerance)
+}
+
+pub fn curved_area(outline: Str, holes: [Str] = []) -> Feature {
+  area(path(outline), holes.map(hole => path(hole))).with_great_circles(0.01)
 }
 
 // One member of a feature, as it's written.
