@@ -3,7 +3,7 @@
 import ../problems { Place, Refusal }
 import ./arcs { Tolerance }
 import ./dateline { Path, Vertex }
-import ./grid { Grid }
+import ./grid { Grid, Latitude, Point, quarter_turn }
 
 pub spec fn has_opposite_ends(vertices: [Vertex]) -> Bool {
   any i in 1..vertices.size { arcs.are_opposite(vertices[i - 1].point, vertices[i].point) }
@@ -15,13 +15,8 @@ pub fn follow(take given: List<Vertex>, tolerance: Tolerance?, place: Place, rou
   claim if succeeds { result.is_drawn_for(given, rounding) }
 
   if tolerance is none { return dateline.follow(given, rounding) }
-  for index in 1..given.size {
-    if arcs.are_opposite(given[index - 1].point, given[index].point) {
-      fail Refusal { place, reason: :opposite_ends(index - 1) }
-    }
-  }
-
-  dateline.follow(given, rounding)
+  refuse_opposite_ends(given, place)
+  follow_arcs(given, rounding)
 }
 
 // A ring may repeat its first vertex at the end, but doesn't have to.
@@ -32,4 +27,56 @@ pub fn follow_ring(given: [Vertex], tolerance: Tolerance?, place: Place, roundin
   claim if succeeds { (result.laps != 0) == dateline.encircles_pole(given) }
 
   follow(given + given.first_items(1), tolerance, place, rounding)
+}
+
+fn refuse_opposite_ends(given: [Vertex], place: Place) fails Refusal {
+  claim fails == has_opposite_ends(given)
+
+  for index in 1..given.size {
+    if arcs.are_opposite(given[index - 1].point, given[index].point) {
+      fail Refusal { place, reason: :opposite_ends(index - 1) }
+    }
+  }
+}
+
+// The path is drawn as if the added vertices had been given, except that they don't count as
+// merged.
+fn follow_arcs(given: [Vertex], rounding: Grid) -> Path {
+  claim result.is_drawn_for(given, rounding)
+
+  var vertices = copy given.first_items(1), merged: Size = 0
+  for index in 1..given.size {
+    (from, to) = (given[index - 1], given[index])
+    if rounding.round(from.point).on_globe() != rounding.round(to.point).on_globe() {
+      vertices.append(added(from, to))
+    } else if dateline.has_moved(from, to) {
+      merged += 1
+    }
+
+    vertices.push(to)
+  }
+
+  Path { ..dateline.follow(vertices, rounding), merged }
+}
+
+// The vertices that a leg gets between its ends.
+fn added(from: Vertex, to: Vertex) -> List<Vertex> {
+  width = dateline.leg_width(from, to)
+  if width == 0 or (from.point.is_pole() and to.point.is_pole()) { return [] }
+
+  pole = if from.point.y + to.point.y > 0 { quarter_turn } else { -quarter_turn }
+  if from.point.is_pole() { return [corner(to, pole)] }
+  if to.point.is_pole() { return [corner(from, pole)] }
+  if dateline.is_half_turn(width) { return [corner(from, pole), corner(to, pole)] }
+  []
+}
+
+// Where a vertex's meridian meets the pole. It keeps the longitude as given, which chooses the way
+// along the pole for a span of 180 degrees.
+fn corner(vertex: Vertex, pole: Latitude) -> Vertex {
+  Vertex {
+    ..vertex,
+    point: Point { ..vertex.point, y: pole },
+    given_latitude: grid.to_degrees(pole),
+  }
 }

@@ -60,6 +60,11 @@ pub fn Path.retraces_date_line(self) -> Bool {
 // do. So a span counts as 180 if it's within this many units, which is under half the finest step.
 const slack = 4
 
+// How far east a leg goes, which is negative for west.
+pub type Width = Int where -half_turn - slack <= it <= half_turn + slack
+
+pub fn is_half_turn(width: Width) -> Bool { width.abs() >= half_turn - slack }
+
 // How far east it is from one vertex to the next, going the short way round.
 spec fn eastward(from: Vertex, to: Vertex) -> Int {
   east = (to.point.x - from.point.x).floor_mod(full_turn)
@@ -136,7 +141,7 @@ pub fn follow(take vertices: List<Vertex>, rounding: Grid) -> Path {
 
 // Floats can differ by less than a unit, so the given degrees count too. But longitudes that are
 // whole turns apart differ in their last bits, and so those are only compared in units.
-fn has_moved(from: Vertex, to: Vertex) -> Bool {
+pub fn has_moved(from: Vertex, to: Vertex) -> Bool {
   (to.point.x - from.point.x) % full_turn != 0
     or from.given_latitude != to.given_latitude
     or 0.0 < (to.given_longitude - from.given_longitude).abs() < 180.0
@@ -147,10 +152,7 @@ type Laps = Int where -1 <= it <= 1
 
 fn span(from: Point, to: Point, laps: Laps) -> Int { to.x + laps * full_turn - from.x }
 
-// How far east a leg goes, which is negative for west.
-pub fn leg_width(from: Vertex, to: Vertex) -> Int {
-  claim result.abs() <= half_turn + slack
-
+pub fn leg_width(from: Vertex, to: Vertex) -> Width {
   span(from.point, to.point, crossings(from, to))
 }
 

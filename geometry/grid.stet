@@ -24,6 +24,8 @@ pub fn Point.on_globe(self) -> Point {
   if @x == -half_turn { Point { ..self, x: half_turn } } else { self }
 }
 
+pub fn Point.is_pole(self) -> Bool { @y.abs() == quarter_turn }
+
 // The points that can be written at one precision. They are `step` units apart, and the date line
 // and the poles are among them.
 pub type Grid { pub readonly step: Int } where 10 <= step <= degree
@@ -102,6 +104,8 @@ pub fn latitude(degrees: F64) -> Latitude? {
   units = try to_units(degrees)
   if -quarter_turn <= units <= quarter_turn { Int(units) } else { none }
 }
+
+pub fn to_degrees(units: Longitude) -> F64 { F64(units) / F64(degree) }
 
 // Converts the decimal that a float prints as, so that 1.005 is a tie and 190.1 wraps to exactly
 // -169.9. It rounds down, which can't change the result of a later `round`. Returns none if the
