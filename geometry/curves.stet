@@ -14,9 +14,9 @@ pub fn follow(take given: List<Vertex>, tolerance: Tolerance?, place: Place, rou
   claim fails == (tolerance is not none and has_opposite_ends(given))
   claim if succeeds { result.is_drawn_for(given, rounding) }
 
-  if tolerance is none { return dateline.follow(given, rounding) }
+  asked = tolerance else return dateline.follow(given, rounding)
   refuse_opposite_ends(given, place)
-  follow_arcs(given, rounding)
+  follow_arcs(given, max(asked, rounding.step), rounding)
 }
 
 // A ring may repeat its first vertex at the end, but doesn't have to.
@@ -41,14 +41,14 @@ fn refuse_opposite_ends(given: [Vertex], place: Place) fails Refusal {
 
 // The path is drawn as if the added vertices had been given, except that they don't count as
 // merged.
-fn follow_arcs(given: [Vertex], rounding: Grid) -> Path {
+fn follow_arcs(given: [Vertex], tolerance: Tolerance, rounding: Grid) -> Path {
   claim result.is_drawn_for(given, rounding)
 
   var vertices = copy given.first_items(1), merged: Size = 0
   for index in 1..given.size {
     (from, to) = (given[index - 1], given[index])
     if rounding.round(from.point).on_globe() != rounding.round(to.point).on_globe() {
-      vertices.append(added(from, to))
+      vertices.append(added(from, to, tolerance))
     } else if dateline.has_moved(from, to) {
       merged += 1
     }
@@ -60,7 +60,7 @@ fn follow_arcs(given: [Vertex], rounding: Grid) -> Path {
 }
 
 // The vertices that a leg gets between its ends.
-fn added(from: Vertex, to: Vertex) -> List<Vertex> {
+fn added(from: Vertex, to: Vertex, tolerance: Tolerance) -> List<Vertex> {
   width = dateline.leg_width(from, to)
   if width == 0 or (from.point.is_pole() and to.point.is_pole()) { return [] }
 
@@ -68,7 +68,19 @@ fn added(from: Vertex, to: Vertex) -> List<Vertex> {
   if from.point.is_pole() { return [corner(to, pole)] }
   if to.point.is_pole() { return [corner(from, pole)] }
   if dateline.is_half_turn(width) { return [corner(from, pole), corner(to, pole)] }
-  []
+
+  // The points are always worked out from the west, so that they're the same in both directions.
+  points = if width > 0 {
+    arcs.between(from.point, to.point, tolerance)
+  } else {
+    arcs.between(to.point, from.point, tolerance).reversed()
+  }
+
+  points.map(point => Vertex {
+    point,
+    given_longitude: grid.to_degrees(point.x),
+    given_latitude: grid.to_degrees(point.y),
+  })
 }
 
 // Where a vertex's meridian meets the pole. It keeps the longitude as given, which chooses the way

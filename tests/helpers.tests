@@ -1,5 +1,6 @@
 import json
 import mapwriter { Collapse, Feature, Position, Precision, area, at, route }
+import ./model
 
 // Reads positions that are written as in "170 0, -170 10".
 pub fn path(text: Str) -> List<Position> {
@@ -28,6 +29,15 @@ pub fn drawn(feature: Feature, precision: Precision = 6) -> Text {
   geometry = json.parse(member(feature, "geometry", precision))
   if geometry.json() == "null" { return "null" }
   "{geometry.at("type").text()} {geometry.at("coordinates").json()}"
+}
+
+// The lines of a route's geometry, as they're written.
+pub fn lines(feature: Feature, precision: Precision) -> List<List<Position>> {
+  model.pieces(member(feature, "geometry", precision), model.read_positions)
+}
+
+pub fn bbox(feature: Feature, precision: Precision) -> List<F64> {
+  json.decode<List<F64>>(member(feature, "bbox", precision))
 }
 
 pub fn report(feature: Feature, precision: Precision = 6) -> List<Collapse> {
