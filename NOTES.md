@@ -80,5 +80,7 @@ None.
 - If a given position rounds onto the date line, its leg may run along the line to where the arc
   crosses. Like any stretch of a route along the line, that's written on the side that the route
   came from, so its 180 may be -180 in the other direction.
+- A curved route that's all written on the date line takes the side that its arcs are on. If that's
+  both, or if it runs from 180 to -180, it's written at 180.
 - A corner at a pole keeps the longitude that it was given. If that isn't between its neighbors',
   the ring doubles back along the pole, and is `:flattened`.

@@ -112,7 +112,7 @@ fn Arc.point_at(self, x: Longitude) -> Point {
 // Splits a chord where the arc is furthest from it, until every chord is close enough.
 // allow(deep-input): the depth grows with the logarithm of the tolerance, and not with the input.
 fn Arc.add_points(self, edit points: List<Point>, from: Point, to: Point, tolerance: Tolerance) {
-  decreases to.x - from.x
+  decreases (to.x - from.x).abs()
 
   split = @split(from, to, tolerance) else return
   @add_points(edit points, from, split, tolerance)

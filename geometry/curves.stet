@@ -3,7 +3,7 @@
 import ../problems { Place, Refusal }
 import ./arcs { Tolerance }
 import ./dateline { Path, Vertex }
-import ./grid { Grid, Latitude, Point, quarter_turn }
+import ./grid { Grid, Latitude, Point, half_turn, quarter_turn }
 
 pub spec fn has_opposite_ends(vertices: [Vertex]) -> Bool {
   any i in 1..vertices.size { arcs.are_opposite(vertices[i - 1].point, vertices[i].point) }
@@ -56,7 +56,18 @@ fn follow_arcs(given: [Vertex], tolerance: Tolerance, rounding: Grid) -> Path {
     vertices.push(to)
   }
 
-  Path { ..dateline.follow(vertices, rounding), merged }
+  var path = Path { ..dateline.follow(vertices, rounding), merged }
+  if path.segments.all(segment => segment.is_on_date_line()) { choose_side(edit path) }
+  path
+}
+
+// A straight path that's all on the date line takes the side of its first segment, which depends on
+// its direction. A curved one takes the side that it's really on, and 180 if that's both.
+fn choose_side(edit path: Path) {
+  lead = path.vertices.max_by(vertex => (vertex.point.x.abs() != half_turn, vertex.point.x))
+  for edit segment in path.segments {
+    if segment.from.x.sign() != lead?.point.x.sign() { segment = segment.on_other_side() }
+  }
 }
 
 // The vertices that a leg gets between its ends.

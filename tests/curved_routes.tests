@@ -56,6 +56,21 @@ test "a leg that ends on the date line isn't cut, whichever sign it's given" {
   expect flown(curved_route("100 40, {line} 50, 100 60")).size == 1
 }
 
+test "a leg that's all written on the date line is on the same side in both directions" {
+  (given, side) = each(
+    ("180 0, -179.9 9", -180.0),
+    ("179.9 0, -180 9", 180.0),
+    ("179.9 0, -179.9 9", 180.0),
+    ("179.999 0, -179.9 9", 180.0),
+    ("180 0, -180 9", 180.0),
+    ("-180 0, -180 9", -180.0),
+  )
+
+  feature = route(each(path(given), path(given).reversed())).with_great_circles(1.0)
+  pieces = lines(feature, 0)
+  expect pieces.size == 1 and pieces[0].all(point => point.longitude == side)
+}
+
 test "a leg that just misses the pole is one line" {
   feature = curved_route("0 60, 179.9 60")
   pieces = flown(feature)

@@ -95,7 +95,7 @@ pub fn is_near(line: [Position], point: Position, distance: F64) -> Bool {
   pairs(line).any(((a, b)) => places.any(place => distance_to(a, b, place) <= distance))
 }
 
-fn distance_to(a: Position, b: Position, point: Position) -> F64 {
+pub fn distance_to(a: Position, b: Position, point: Position) -> F64 {
   (dx, dy) = (b.longitude - a.longitude, b.latitude - a.latitude)
   (px, py) = (point.longitude - a.longitude, point.latitude - a.latitude)
   along = if a == b { 0.0 } else { ((px * dx + py * dy) / (dx * dx + dy * dy)).clamp(0.0, 1.0) }
