@@ -73,6 +73,7 @@ None.
   other faults.
 - An arc joins the positions as they're read to 13 places, before rounding. Longitudes whole turns
   apart give the same arc if they then agree to 13 places.
+- Positions on an arc are worked out to 12 places, and then rounded to the precision.
 - A leg whose ends round to one point gets no positions, not even on the date line. So a curved
   route vanishes just when the straight one does.
 - Apart from a cut or a corner at a pole, no position is added that would round onto the date line.

@@ -105,9 +105,13 @@ fn east_of(from: Longitude, to: Longitude) -> Int { (to - from).floor_mod(full_t
 fn Arc.point_at(self, x: Longitude) -> Point {
   along = east_of(@west, x)
   blend = (@west_tangent * sine(@width - along) + @east_tangent * sine(along)) / sine(@width)
-  y = (blend.atan() / radians_per_unit).round().to_int(-quarter_turn, quarter_turn)
+  y = without_noise(blend.atan() / radians_per_unit).to_int(-quarter_turn, quarter_turn)
   Point { x, y: y else panic("an arc has a latitude at each longitude that it spans") }
 }
+
+// Rounds to the finest precision, since the last unit is only the error in floats. Otherwise the
+// top of an arc from 0 to 45 could be a hair short of 22.5, and round the wrong way.
+fn without_noise(units: F64) -> F64 { (units / 10.0).round() * 10.0 }
 
 // Splits a chord where the arc is furthest from it, until every chord is close enough.
 // allow(deep-input): the depth grows with the logarithm of the tolerance, and not with the input.
@@ -125,7 +129,8 @@ fn Arc.split(self, from: Point, to: Point, tolerance: Tolerance) -> Point? {
   claim if result is some(point) { from.x < point.x < to.x }
 
   // The arc stays between the chord's longitudes, so a chord this narrow is always close enough.
-  narrow = tolerance * 3 / 4
+  // It's three quarters of the tolerance, to 12 places.
+  narrow = tolerance / 40 * 30
   if to.x - from.x <= narrow { return none }
 
   // A tenth of the tolerance is kept back for the error in floats.
@@ -133,7 +138,8 @@ fn Arc.split(self, from: Point, to: Point, tolerance: Tolerance) -> Point? {
   limit = 0.9 * F64(tolerance) * run.hypot(rise)
   for phase in @phases_with_slope(rise / run) {
     along = (phase - @phase).floor_mod(tau) / radians_per_unit - F64(east_of(@west, from.x))
-    furthest = @point_at(from.x + (along.to_int(1, to.x - from.x - 1) else continue))
+    x = without_noise(F64(from.x) + along).to_int(from.x + 1, to.x - 1) else continue
+    furthest = @point_at(x)
     offset = run * F64(furthest.y - from.y) - rise * F64(furthest.x - from.x)
     if offset.abs() <= limit { continue }
 

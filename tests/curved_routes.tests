@@ -86,6 +86,11 @@ test "a tolerance finer than a step counts as a step, and only given positions m
   expect kinds(feature, 0) == "merged_points(1)"
 }
 
+test "the top of a level leg is halfway along it, and a half rounds east" {
+  west = each(0..40)
+  expect lines(curved_route("{west} 50, {west + 45} 50"), 0)[0][1] == at(F64(west + 23), 52.0)
+}
+
 test "a cut that rounds onto a given position doesn't count as merged" {
   expect kinds(curved_route("179.9 10, -170 10"), 0) == ""
 }

@@ -9,7 +9,7 @@ import ./model {
 }
 import ./scribbles { batch, pick_setting }
 
-fn expect_no_jumps(feature: Feature, precision: Precision, lines: [List<Position>]) {
+pub fn expect_no_jumps(feature: Feature, precision: Precision, lines: [List<Position>]) {
   if lines.is_empty() { return }
   bbox = json.decode<List<F64>>(member(feature, "bbox", precision))
   for line in lines {
@@ -19,7 +19,7 @@ fn expect_no_jumps(feature: Feature, precision: Precision, lines: [List<Position
   }
 }
 
-fn expect_valid(polygons: [List<Ring>]) {
+pub fn expect_valid(polygons: [List<Ring>]) {
   for polygon in polygons {
     for point in polygon[1..].flat_map(samples) {
       expect winding(polygon[0], point) == 1 or is_near(polygon[0], point, 1e-11)
