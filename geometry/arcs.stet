@@ -46,6 +46,9 @@ fn haversine(angle: Size) -> F64 { (F64(angle) * radians_per_unit / 2.0).sin().p
 // The points to add to a leg that goes east from one end to the other, in order. It spans less than
 // 180 degrees, and neither end is a pole.
 pub fn between(west: Point, east: Point, tolerance: Tolerance) -> List<Point> {
+  proved require 0 < east_of(west.x, east.x) < half_turn
+  claim every point in result { east_of(west.x, point.x) <= east_of(west.x, east.x) }
+
   // An end on the date line is on the side of the map where the leg is.
   start = if west.x == half_turn { Point { ..west, x: -half_turn } } else { west }
   end = east.on_globe()
@@ -77,11 +80,16 @@ fn is_plainly_straight(from: Point, to: Point, tolerance: Tolerance) -> Bool {
 // `amplitude`, and it's `phase` radians past its rise through 0 at the west end.
 data Arc {
   west: Longitude,
-  width: Int,
+  width: Size,
   west_tangent: F64,
   east_tangent: F64,
   amplitude: F64,
   phase: F64,
+}
+
+// Whether the arc has every longitude from one to the other, with no date line between them.
+spec fn Arc.spans(self, from: Longitude, to: Longitude) -> Bool {
+  from <= to and east_of(@west, from) + to - from <= @width
 }
 
 fn Arc.new(west: Point, east: Point) -> Arc {
@@ -99,10 +107,12 @@ fn Arc.new(west: Point, east: Point) -> Arc {
 }
 
 // How far east it is from one longitude to another, short of a full turn.
-fn east_of(from: Longitude, to: Longitude) -> Int { (to - from).floor_mod(full_turn) }
+pub fn east_of(from: Longitude, to: Longitude) -> Int { (to - from).floor_mod(full_turn) }
 
 // This blends the two ends, since the wave's phase is too coarse for an arc that's very steep.
 fn Arc.point_at(self, x: Longitude) -> Point {
+  proved require @spans(x, x)
+
   along = east_of(@west, x)
   blend = (@west_tangent * sine(@width - along) + @east_tangent * sine(along)) / sine(@width)
   y = without_noise(blend.atan() / radians_per_unit).to_int(-quarter_turn, quarter_turn)
@@ -116,7 +126,13 @@ fn without_noise(units: F64) -> F64 { (units / 10.0).round() * 10.0 }
 // Splits a chord where the arc is furthest from it, until every chord is close enough.
 // allow(deep-input): the depth grows with the logarithm of the tolerance, and not with the input.
 fn Arc.add_points(self, edit points: List<Point>, from: Point, to: Point, tolerance: Tolerance) {
-  decreases (to.x - from.x).abs()
+  proved require @spans(from.x, to.x)
+  claim if every point in old points { @spans(point.x, point.x) } {
+    every point in points { @spans(point.x, point.x) }
+  }
+
+  claim terminates
+  decreases to.x - from.x
 
   split = @split(from, to, tolerance) else return
   @add_points(edit points, from, split, tolerance)
@@ -126,6 +142,7 @@ fn Arc.add_points(self, edit points: List<Point>, from: Point, to: Point, tolera
 
 // Returns none if the chord is close enough.
 fn Arc.split(self, from: Point, to: Point, tolerance: Tolerance) -> Point? {
+  proved require @spans(from.x, to.x)
   claim if result is some(point) { from.x < point.x < to.x }
 
   // The arc stays between the chord's longitudes, so a chord this narrow is always close enough.

@@ -1,9 +1,11 @@
 // Follows a route or a ring, along great circles if it has a tolerance.
 
+part curves_proof
+
 import ../problems { Place, Refusal }
 import ./arcs { Tolerance }
-import ./dateline { Path, Vertex }
-import ./grid { Grid, Latitude, Point, half_turn, quarter_turn }
+import ./dateline { Path, Vertex, eastward, rounds_to_one_place, travel }
+import ./grid { Grid, Latitude, Longitude, Point, half_turn, quarter_turn }
 
 pub spec fn has_opposite_ends(vertices: [Vertex]) -> Bool {
   any i in 1..vertices.size { arcs.are_opposite(vertices[i - 1].point, vertices[i].point) }
@@ -46,13 +48,16 @@ fn follow_arcs(given: [Vertex], tolerance: Tolerance, rounding: Grid) -> Path {
 
   var vertices = copy given.first_items(1), merged: Size = 0
   for index in 1..given.size {
-    (from, to) = (given[index - 1], given[index])
-    if rounding.round(from.point).on_globe() != rounding.round(to.point).on_globe() {
-      vertices.append(added(from, to, tolerance))
-    } else if dateline.has_moved(from, to) {
-      merged += 1
-    }
+    invariant merged == dateline.merged_count(given.first_items(index), rounding)
+    invariant is_filled_in(vertices, given.first_items(index), rounding)
 
+    (from, to) = (given[index - 1], given[index])
+    is_one_place = rounding.round(from.point).on_globe() == rounding.round(to.point).on_globe()
+    if is_one_place and dateline.has_moved(from, to) { merged += 1 }
+
+    between: List<Vertex> = if is_one_place { [] } else { added(from, to, tolerance) }
+    proof one_more_leg(vertices, given[..index], between, to, rounding)
+    vertices.append(between)
     vertices.push(to)
   }
 
@@ -64,6 +69,14 @@ fn follow_arcs(given: [Vertex], tolerance: Tolerance, rounding: Grid) -> Path {
 // A straight path that's all on the date line takes the side of its first segment, which depends on
 // its direction. A curved one takes the side that it's really on, and 180 if that's both.
 fn choose_side(edit path: Path) {
+  claim path.segments.size == old path.segments.size
+  claim path.merged == old path.merged and path.laps == old path.laps
+  claim every rounding: Grid {
+    if dateline.all_on_grid(old path.segments, rounding) {
+      dateline.all_on_grid(path.segments, rounding)
+    }
+  }
+
   lead = path.vertices.max_by(vertex => (vertex.point.x.abs() != half_turn, vertex.point.x))
   for edit segment in path.segments {
     if segment.from.x.sign() != lead?.point.x.sign() { segment = segment.on_other_side() }
@@ -72,6 +85,9 @@ fn choose_side(edit path: Path) {
 
 // The vertices that a leg gets between its ends.
 fn added(from: Vertex, to: Vertex, tolerance: Tolerance) -> List<Vertex> {
+  // The leg goes the same way round as a straight one.
+  claim travel([from] + result + [to]) == eastward(from, to)
+
   width = dateline.leg_width(from, to)
   if width == 0 or (from.point.is_pole() and to.point.is_pole()) { return [] }
 
@@ -87,11 +103,14 @@ fn added(from: Vertex, to: Vertex, tolerance: Tolerance) -> List<Vertex> {
     arcs.between(to.point, from.point, tolerance).reversed()
   }
 
-  points.map(point => Vertex {
+  vertices = points.map(point => Vertex {
     point,
     given_longitude: grid.to_degrees(point.x),
     given_latitude: grid.to_degrees(point.y),
   })
+
+  proof travel_within([from] + vertices + [to], if width > 0 { from.point.x } else { to.point.x })
+  vertices
 }
 
 // Where a vertex's meridian meets the pole. It keeps the longitude as given, which chooses the way

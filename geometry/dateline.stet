@@ -58,7 +58,7 @@ pub fn Path.retraces_date_line(self) -> Bool {
 
 // Floats that are 180 degrees apart can print as a little more or less, as 170.6 and 170.6 - 180.0
 // do. So a span counts as 180 if it's within this many units, which is under half the finest step.
-const slack = 4
+pub const slack = 4
 
 // How far east a leg goes, which is negative for west.
 pub type Width = Int where -half_turn - slack <= it <= half_turn + slack
@@ -66,7 +66,7 @@ pub type Width = Int where -half_turn - slack <= it <= half_turn + slack
 pub fn is_half_turn(width: Width) -> Bool { width.abs() >= half_turn - slack }
 
 // How far east it is from one vertex to the next, going the short way round.
-spec fn eastward(from: Vertex, to: Vertex) -> Int {
+pub spec fn eastward(from: Vertex, to: Vertex) -> Int {
   east = (to.point.x - from.point.x).floor_mod(full_turn)
   goes_west = if (east - half_turn).abs() > slack {
     east > half_turn
@@ -79,7 +79,7 @@ spec fn eastward(from: Vertex, to: Vertex) -> Int {
   if goes_west { east - full_turn } else { east }
 }
 
-spec fn travel(vertices: [Vertex]) -> Int {
+pub spec fn travel(vertices: [Vertex]) -> Int {
   range_list(1, vertices.size).sum(i => eastward(vertices[i - 1], vertices[i]))
 }
 
@@ -87,7 +87,7 @@ spec fn travel(vertices: [Vertex]) -> Int {
 pub spec fn encircles_pole(ring: [Vertex]) -> Bool { travel(ring + ring.first_items(1)) != 0 }
 
 // Longitudes 180 and -180 are the same place.
-spec fn round_together(a: Point, b: Point, rounding: Grid) -> Bool {
+pub spec fn round_together(a: Point, b: Point, rounding: Grid) -> Bool {
   (from, to) = (rounding.round(a), rounding.round(b))
   from.y == to.y and (from.x == to.x or (from.x.abs() == half_turn and to.x == -from.x))
 }
@@ -153,6 +153,8 @@ type Laps = Int where -1 <= it <= 1
 fn span(from: Point, to: Point, laps: Laps) -> Int { to.x + laps * full_turn - from.x }
 
 pub fn leg_width(from: Vertex, to: Vertex) -> Width {
+  claim result == eastward(from, to)
+
   span(from.point, to.point, crossings(from, to))
 }
 
