@@ -48,7 +48,6 @@ proof fn joined(start: [Vertex], rest: [Vertex], rounding: Grid) {
   if rest.size > 0 {
     joined(start, rest[..rest.size - 1], rounding)
     last_leg(start + rest, rounding)
-    last_leg(end, rounding)
   }
 }
 
