@@ -71,6 +71,21 @@ test "a leg that's all written on the date line is on the same side in both dire
   expect pieces.size == 1 and pieces[0].all(point => point.longitude == side)
 }
 
+test "a steep leg gets no position that would round onto the date line, and move its cut" {
+  given = path(each("179 -80, -178 85", "178 -85, -179 80", "179 89, -179 -60"))
+  pieces = lines(route(given).with_great_circles(1.0), 0)
+  expect pieces.join([]).count(point => point.longitude.abs() == 180.0) == 2
+  expect lines(route(given.reversed()).with_great_circles(1.0), 0).join([]).reversed()
+    == pieces.join([])
+}
+
+test "a stretch along the date line stays on the side that a curved route came from" {
+  expect drawn(curved_route("170 0, 179.7 0, -178 20"), 0)
+    == "MultiLineString [[[170,0],[180,0],[180,3]],[[-180,3],[-178,20]]]"
+  expect drawn(curved_route("-178 20, 179.7 0, 170 0"), 0)
+    == "MultiLineString [[[-178,20],[-180,3],[-180,0]],[[180,0],[170,0]]]"
+}
+
 test "a leg that just misses the pole is one line" {
   feature = curved_route("0 60, 179.9 60")
   pieces = flown(feature)
