@@ -2,7 +2,7 @@
 
 A Stet package that writes points, routes and areas as GeoJSON (RFC 7946). It cuts shapes at the
 date line, puts each hole in the right piece, orients rings, rounds coordinates consistently, adds
-bounding boxes and reports whatever collapsed.
+bounding boxes and reports whatever collapsed. Routes and areas can follow great circles.
 
 Add it to your project with `stet add PATH/TO/mapwriter local/mapwriter`, and then:
 
@@ -34,14 +34,41 @@ demo/main.stet also draws an area with holes. Run it with `stet run demo/main.st
 | `points`, `routes`, `areas` | Make one feature from a list of positions, of routes, or of `Area { outline, holes }`. |
 | `feature.with_property(name, value)` | Sets a property to any value that is `Json`. |
 | `feature.with_id(text)`, `with_numeric_id(n)` | Set the feature's id. |
+| `feature.with_great_circles(tolerance)` | Has its legs follow great circles, to within a tolerance in degrees. |
 | `write(features, precision)` | Returns the `geojson` text, and what `collapsed`. The precision is 0 to 12 decimal places, and 6 is about 10 cm. |
 
-**Every segment goes the short way round,** in a straight line on the flat map. So one from -100 to
-100 crosses the Pacific, and one from -180 to 180 has no width. To go the long way, add a position
-in between. One of 180 degrees goes the way that its longitudes are given.
+**Every segment goes the short way round,** in a straight line on the flat map unless you ask for
+great circles. So one from -100 to 100 crosses the Pacific, and one from -180 to 180 has no width. To
+go the long way, add a position in between. One of 180 degrees goes the way that its longitudes are
+given.
 
 `write` fails with a `Refusal` if a ring encircles a pole, a latitude isn't from -90 to 90, or a
 longitude isn't finite. It has the `place` and the `reason`, and prints as an explanation.
+
+## Great circles
+
+```stet
+flight = route([at(139.78, 35.55), at(-122.38, 37.62)]).with_great_circles(tolerance: 0.01)
+```
+
+Each leg of the feature's routes, outlines and holes then follows the shorter great-circle arc, and
+is cut where that meets the date line. Tokyo to San Francisco is cut at 48.02 north, and not 36.4.
+**This assumes that the Earth is a sphere,** so on a long leg, the shortest path over the real
+ellipsoid can be further away than the tolerance.
+
+- **The tolerance** is how far the line may be from the arc before rounding, in degrees on the flat
+  map. It's from 0.000001 to 1, and counts as one step of the precision if it's finer than that.
+  Asking again replaces it, and it has no effect on points.
+- **Positions are added** on the arc where they're needed. A long flight gets about 50 at 0.01, and
+  ten times as many for a tolerance that's a hundred times finer. At one tolerance, a leg gets the
+  same ones in either direction and in any feature, so neighbors have no slivers between them.
+- **A leg of 180 degrees** runs up its meridian to the nearer pole, along the pole, and down the
+  other side. One with an end at a pole follows the other end's meridian.
+- **An area** is cut, checked and reported as if you had given the added positions. But they never
+  count as merged, or in a refusal's numbers.
+
+`write` refuses any other tolerance (`:bad_tolerance`), and a leg whose ends are within 0.001 degrees
+of being opposite on the globe (`:opposite_ends`). Add a position in between to say which way it goes.
 
 ## The report
 
@@ -65,6 +92,7 @@ kind of entry. Routes aren't pinched.
 The proofs start from the whole numbers that each position is read into, and end at the text that
 `write` returns. Reading floats into those numbers, which includes wrapping a longitude and deciding
 that a position is valid, is only tested. mapwriter_spec.stet has the terms of the claims on `write`.
+They hold for curved features as well as straight ones.
 
 - **The text** is the layout in geojson_spec.stet, with one feature for each that was given, in
   order. That the layout is valid GeoJSON, and how ids and property values are encoded, is only
@@ -80,19 +108,24 @@ that a position is valid, is only tested. mapwriter_spec.stet has the terms of t
   positions, and that they follow the path or cover the ground that was given, is only tested.
 - **A bounding box** holds every point and segment of its feature, or of the whole collection, and
   is only left out if there are none. That it's the narrowest is only tested.
-- **`write` refuses** exactly when a position isn't valid, or a ring goes further one way in
-  longitude than it comes back. The refusal's place and reason are only tested.
+- **`write` refuses** exactly when a position or a tolerance isn't valid, a curved leg has opposite
+  ends, or a ring as given goes further one way in longitude than it comes back. So curving a ring
+  never changes whether it encircles a pole. Deciding that a tolerance is valid or that ends are
+  opposite is only tested, and so are the refusal's place and reason.
+- **A curved leg gets the same added positions in both directions,** before they're rounded and cut.
+  That it's then written the same is only tested. So is all of the trigonometry: that the positions
+  are on the arc, and that the line is within the tolerance.
 - **The report** has each route that rounds to one place, each other route's count of merged
-  positions, and each area of a feature that has nothing left, all at the right place. Telling a
-  merged position from an exact repeat is only tested. So is the rest of the report, including
-  pinches, and that it has no false entries.
+  positions among those given, and each area of a feature that has nothing left, all at the right
+  place. Telling a merged position from an exact repeat is only tested. So is the rest of the report,
+  including pinches, and that it has no false entries.
 - **Every loop ends,** and no index, conversion or sum in the package can fail, apart from the checks
   below.
 
 ## What's checked on every call
 
-Six facts about an area's boundary aren't proved, and `write` panics if one is false. No input is
-known to do that. `stet add` counts them as the package's 6 panics.
+Six facts about an area's boundary and one about arcs aren't proved, and `write` panics if one is
+false. No input is known to do that. `stet add` counts them as the package's 7 panics.
 
 - Snap rounding leaves no edges tangled.
 - The edges that are then kept aren't tangled either.
@@ -100,6 +133,7 @@ known to do that. `stet add` counts them as the package's 6 panics.
 - Each loop has an area.
 - Each hole has ground around it.
 - No tally of overlapping edges or rings passes 2^56.
+- The latitude that's worked out for a point on an arc is a number from -90 to 90.
 
 ## What's tested
 
@@ -121,6 +155,15 @@ Which ring is pinched by a bent edge, and judging to 13 places, are tested by ex
 
 Random collections of points, routes and areas with several parts are checked for their pieces, the
 places in their reports and refusals, and the narrowest bounding boxes.
+
+Random curved legs, which favor the poles, the date line and ends that are nearly opposite, are
+compared with a model that halves arcs in space. They have to be within the tolerance, get nothing
+but a cut if they're nearly straight, and be written the same in reverse and whole turns away. Legs
+over or to a pole are tested by examples. Random curved areas have to be written and reported just as
+straight ones that are given the added positions, apart from the count of merged positions.
+
+test/great_circles.stet times curves. Ten thousand long flights at 0.01 take about 0.3 seconds, and a
+million short legs take up to a quarter longer than they do straight.
 
 test/large.stet writes shapes of a million positions. Such an area takes about a second, or two if
 it's tangled. Time grows quadratically when very many edges span the same longitudes: an area that
