@@ -18,6 +18,8 @@ None.
 10. A curved feature is written within its tolerance of the true arcs, give or take the rounding.
 11. A curved leg is drawn the same in both directions.
 12. Rules 1 to 9 hold for a curved feature too, as if its added positions had been given.
+13. A box covers just the ground between its sides, to within the rounding.
+14. Boxes that share a side are written with no gap or overlap between them.
 
 ## Other rules
 - A route round the world is written. Only an area's outline or hole can encircle a pole.
@@ -85,3 +87,14 @@ None.
   both, or if it runs from 180 to -180, it's written at 180.
 - A corner at a pole keeps the longitude that it was given. If that isn't between its neighbors',
   the ring doubles back along the pole, and is `:flattened`.
+
+### Boxes
+- A piece that's more than 180 degrees wide has a position at longitude 0 on its south and north
+  sides, since rule 1 needs one. No other piece has more than its corners.
+- East counts as 360 above west if it's short by at most 4e-13, plus the error in floats of that
+  size, which is 2^-52 of the larger longitude. Equal numbers never count, however large.
+- If west is whole turns above east, give or take 4e-13, they're the same meridian. But a west that's
+  only a hair above east as given, such as 10.000000000000002 and 10, goes all the way round.
+- If rounding closes the gap between a box's sides, it's written from -180 to 180, and reported as a
+  band around the world is: `:pinched` if they meet on the date line, and otherwise `:flattened`.
+  Sides that agree to 13 places had no gap, so that isn't reported.
