@@ -14,6 +14,7 @@ import ./geojson { Geometry, is_box_of }
 import ./geometry/arcs { Tolerance }
 import ./geometry/areas as area_drawing
 import ./geometry/bounds { Bounds, Extent }
+import ./geometry/boxes
 import ./geometry/curves
 import ./geometry/dateline { Path, Vertex }
 import ./geometry/grid { Grid, Point }
@@ -39,7 +40,13 @@ pub fn at(longitude: F64, latitude: F64) -> Position { Position { longitude, lat
 // route, it goes the short way round from each position to the next.
 pub data Area { outline: List<Position>, holes: List<List<Position>> = [] }
 
-type Shape = points(List<Position>) | routes(List<List<Position>>) | areas(List<Area>)
+type Shape =
+  | points(List<Position>)
+  | routes(List<List<Position>>)
+  | areas(List<Area>)
+
+  // Its southwest and northeast corners.
+  | box(Position, Position)
 
 // A shape and its properties. The id and the properties' values are kept as JSON.
 pub type Feature {
@@ -70,6 +77,12 @@ pub fn area(take outline: List<Position>, take holes: List<List<Position>> = [])
 // Several areas that share their properties. Each is drawn by itself, even if they overlap.
 pub fn areas(take parts: List<Area>) -> Feature { Feature { shape: :areas(parts) } }
 
+// The area from south to north, and going east from west until it reaches east, so west may be the
+// greater number.
+pub fn box(west: F64, south: F64, east: F64, north: F64) -> Feature {
+  Feature { shape: :box(at(west, south), at(east, north)) }
+}
+
 // Sets a property to anything that can be written as JSON, replacing any earlier value.
 pub fn Feature.with_property<T: Json>(take self, name: Str, value: T) -> Feature {
   @properties[name] = json.encode(value)
@@ -81,7 +94,8 @@ pub fn Feature.with_id(take self, id: Str) -> Feature { Feature { ..self, id: js
 pub fn Feature.with_numeric_id(take self, id: Int) -> Feature { Feature { ..self, id: "{id}" } }
 
 // Has each leg follow the shorter great-circle arc on a sphere, to within a tolerance of 0.000001
-// to 1 degree on the flat map. It replaces any earlier tolerance, and has no effect on points.
+// to 1 degree on the flat map. It replaces any earlier tolerance, and has no effect on points
+// or a box.
 pub fn Feature.with_great_circles(take self, tolerance: F64) -> Feature {
   Feature { ..self, tolerance }
 }
@@ -174,6 +188,10 @@ fn draw(
 
       :polygons(drawn)
     }
+    :box(south_west, north_east) => {
+      place = Place { feature }
+      :polygons(boxes.draw(read_box(south_west, north_east, place), place, rounding, edit report))
+    }
   }
 }
 
@@ -237,6 +255,15 @@ fn read_tolerance(given: Feature, feature: Size) -> Tolerance? {
 
   degrees = try given.tolerance
   arcs.tolerance(degrees) else fail Refusal { place: Place { feature }, reason: :bad_tolerance }
+}
+
+fn read_box(south_west: Position, north_east: Position, place: Place) -> Bounds {
+  corners = read_vertices([south_west, north_east], place)
+  if south_west.latitude > north_east.latitude {
+    fail Refusal { place, reason: :south_above_north }
+  }
+
+  boxes.sides(corners[0], corners[1])
 }
 
 fn read_vertices(positions: [Position], place: Place) -> List<Vertex> {

@@ -29,7 +29,7 @@ spec fn Shape.is_drawn_as(self, geometry: Geometry, rounding: Grid) -> Bool {
       and drawn.is_empty() == every positions in given {
         dateline.rounds_to_one_place(vertices_of(positions), rounding)
       }
-    :areas(_) => geometry is :polygons(_)
+    :areas(_) | :box(_, _) => geometry is :polygons(_)
   }
 }
 
@@ -54,6 +54,7 @@ spec fn Shape.is_reported(
     }
     :areas(parts) => geometry.piece_count() > 0
       or every part in 0..parts.size { has_vanished(feature, part, report) }
+    :box(_, _) => geometry.piece_count() > 0 or has_vanished(feature, 0, report)
   }
 }
 
@@ -93,6 +94,7 @@ spec fn Shape.is_refused(self, is_curved: Bool) -> Bool {
     :points(parts) => not are_valid(parts)
     :routes(parts) => any positions in parts { is_refused_route(positions, is_curved) }
     :areas(parts) => any given in parts { is_refused_area(given, is_curved) }
+    :box(south_west, north_east) => is_refused_box(south_west, north_east)
   }
 }
 
@@ -110,6 +112,10 @@ spec fn is_refused_ring(ring: [Position], is_curved: Bool) -> Bool {
   not are_valid(ring)
     or dateline.encircles_pole(vertices)
     or (is_curved and curves.has_opposite_ends(vertices + vertices.first_items(1)))
+}
+
+spec fn is_refused_box(south_west: Position, north_east: Position) -> Bool {
+  not is_valid(south_west) or not is_valid(north_east) or south_west.latitude > north_east.latitude
 }
 
 spec fn are_valid(positions: [Position]) -> Bool {

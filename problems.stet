@@ -17,13 +17,15 @@ pub Place is Shown {
 pub data Refusal { place: Place, reason: Reason }
 
 // The number is the index of the position in its route or ring, and is 0 for a point. For a leg,
-// it's that of its first position.
+// it's that of its first position. A box's west and south are position 0, and its east and north
+// are position 1.
 pub type Reason =
   | bad_longitude(Size)
   | bad_latitude(Size)
   | encircles_pole
   | bad_tolerance
   | opposite_ends(Size)
+  | south_above_north
 
 pub Refusal is Shown {
   fn text(self) -> Text {
@@ -37,6 +39,8 @@ pub Refusal is Shown {
       :bad_tolerance => "the tolerance for great circles isn't from 0.000001 to 1 degree"
       :opposite_ends(index) => "the leg from position {index} ends on the opposite side of the "
         + "globe, so a great circle could go any way round. Add a position in between"
+      :south_above_north =>
+        "the box's south is above its north (the order is west, south, east, north)"
     }
 
     "{@place}: {explanation}"

@@ -3,7 +3,7 @@
 import ./bounds { Bounds, Extent }
 import ./dateline { is_short }
 import ./edges { Edge }
-import ./grid { Grid, Point }
+import ./grid { Grid, Point, half_turn }
 import ./loops { Step, is_loop }
 import ./sweep
 
@@ -40,6 +40,24 @@ pub fn Polygon.extent(self) -> Extent {
 // Twice a closed ring's area, which is positive if it runs counterclockwise.
 spec fn shoelace(points: [Point]) -> Int {
   range_list(1, points.size).sum(i => points[i - 1].x * points[i].y - points[i].x * points[i - 1].y)
+}
+
+// No segment may span over 180 degrees, so a wider rectangle gets points on the prime meridian,
+// which it's sure to cross.
+pub fn rectangle(extent: Extent) -> Polygon {
+  require extent.west < extent.east and extent.south < extent.north
+
+  Bounds { west, south, east, north } = extent
+  (south_west, south_east) = (Point { x: west, y: south }, Point { x: east, y: south })
+  (north_west, north_east) = (Point { x: west, y: north }, Point { x: east, y: north })
+  points: List<Point> = if east - west <= half_turn {
+    [south_west, south_east, north_east, north_west, south_west]
+  } else {
+    (south_stop, north_stop) = (Point { x: 0, y: south }, Point { x: 0, y: north })
+    [south_west, south_stop, south_east, north_east, north_stop, north_west, south_west]
+  }
+
+  Polygon { outline: Ring { points }, holes: [] }
 }
 
 // The boundary is one that `regions.boundary` returned. Polygons and holes are in order of their
