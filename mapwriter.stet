@@ -78,7 +78,7 @@ pub fn area(take outline: List<Position>, take holes: List<List<Position>> = [])
 pub fn areas(take parts: List<Area>) -> Feature { Feature { shape: :areas(parts) } }
 
 // The area from south to north, and going east from west until it reaches east, so west may be the
-// greater number.
+// greater number. If east is 360 or more above west, it covers every longitude.
 pub fn box(west: F64, south: F64, east: F64, north: F64) -> Feature {
   Feature { shape: :box(at(west, south), at(east, north)) }
 }

@@ -2,13 +2,32 @@
 
 import ../problems { Collapse, Place }
 import ./bounds { Bounds, Extent }
-import ./dateline { Vertex }
-import ./grid { Grid, Point, half_turn }
+import ./dateline { Vertex, slack }
+import ./grid { Grid, Point, full_turn, half_turn }
 import ./polygons { Polygon }
 
+// Once they're wrapped, sides on one meridian could have all of the world between them or none of
+// it, so the longitudes as given decide.
 pub fn sides(south_west: Vertex, north_east: Vertex) -> Bounds {
   (from, to) = (south_west.point, north_east.point)
-  Bounds { west: from.x, south: from.y, east: to.x, north: to.y }
+  wrapped = Bounds { west: from.x, south: from.y, east: to.x, north: to.y }
+  everywhere = Bounds { ..wrapped, west: -half_turn, east: half_turn }
+  (west, east) = (south_west.given_longitude, north_east.given_longitude)
+  if is_full_turn(west, east) { return everywhere }
+
+  // Longitudes that are whole turns apart differ in their last bits, which isn't a gap.
+  gap = (from.x - to.x).floor_mod(full_turn)
+  if west - east > 180.0 and gap <= slack { return Bounds { ..wrapped, east: from.x } }
+
+  // Floats can differ by less than a unit.
+  if west > east and gap == 0 { everywhere } else { wrapped }
+}
+
+// Whether east is 360 or more above west, give or take the error in floats. That grows with their
+// size, as when a map has been panned round the world many times.
+fn is_full_turn(west: F64, east: F64) -> Bool {
+  error = grid.to_degrees(slack) + F64.epsilon() * west.abs().max_ignoring_nan(east.abs())
+  east > west and east - west >= 360.0 - error
 }
 
 pub fn draw(

@@ -1,7 +1,7 @@
 import mapwriter {
   Collapse, Feature, Place, Precision, Reason, Refusal, area, at, box, point, write,
 }
-import ./helpers { drawn, member, path, report }
+import ./helpers { drawn, kinds, member, path, report }
 
 // A box's geometry, when there's nothing to report.
 fn sound(feature: Feature, precision: Precision = 6) -> Text {
@@ -61,6 +61,57 @@ test "only a piece that's written over 180 degrees wide gets more than its corne
   expect sound(box(-90.0, 0.0, each(90.0, 90.4), 5.0), 0)
     == "Polygon [[[-90,0],[90,0],[90,5],[-90,5],[-90,0]]]"
   expect sound(box(0.0, 0.0, -180.0, 5.0)) == "Polygon [[[0,0],[180,0],[180,5],[0,5],[0,0]]]"
+}
+
+const band = "Polygon [[[-180,0],[0,0],[180,0],[180,5],[0,5],[-180,5],[-180,0]]]"
+
+test "a box whose east is 360 or more above its west covers every longitude" {
+  (west, east) = each(
+    (-180.0, 180.0),
+    (0.0, 360.0),
+    (180.0, 540.0),
+    (-200.5, 170.0),
+    (-540.0, 540.0),
+    (F64.min_value(), F64.max_value()),
+  )
+
+  expect sound(box(west, 0.0, east, 5.0), each(0, 12)) == band
+  expect member(box(west, -90.0, east, 90.0), "bbox") == "[-180,-90,180,90]"
+}
+
+test "so does one that's short of 360 by the error in floats, but no more" {
+  (west, east) = each(
+    (152.3, 512.3),
+    (-179.99999999999997, 179.99999999999994),
+    (10.0, 369.9999999999996),
+    (8000.3, 8360.3),
+    (1e17, 1e17 + 360.0),
+  )
+
+  expect east - west < 360.0
+  expect sound(box(west, 0.0, east, 5.0), 12) == band
+  expect member(box(10.0, 0.0, 369.999999999999, 5.0), "bbox", 12) == "[10,0,9.999999999999,5]"
+}
+
+test "otherwise sides on the same meridian have no width, whatever the error in floats" {
+  (west, east) = each(
+    (370.0, 10.0),
+    (190.1, -169.9),
+    (540.0, 180.0),
+    (370.2, 370.2 - 360.0),
+    (180.0, -180.00000000000003),
+    (1e22, 1e22),
+    (1e22, -80.0),
+  )
+
+  expect drawn(box(west, 0.0, east, 5.0), 12) == "null"
+  expect kinds(box(west, 0.0, east, 5.0), 12) == "vanished"
+}
+
+test "a west that's just above east goes all the way round" {
+  expect sound(box(10.000000000000002, 0.0, 10.0, 5.0), 12) == band
+  expect member(box(each(10.000000000001, 370.000000000001), 0.0, 10.0, 5.0), "bbox", 12)
+    == "[10.000000000001,0,10,5]"
 }
 
 test "neighboring tiles round their shared side alike" {
