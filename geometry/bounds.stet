@@ -1,12 +1,15 @@
 // Bounding boxes, which may reach across the date line.
 
-import ./grid { Latitude, Longitude, Point, full_turn }
+import ./grid { Latitude, Longitude, Point, full_turn, half_turn }
 
 // As in GeoJSON, a box that reaches across the date line has `west` greater than `east`.
 pub data Bounds { west: Longitude, south: Latitude, east: Longitude, north: Latitude }
 
 // The box around one piece of a shape, which never reaches across the date line.
 pub type Extent = Bounds where it.west <= it.east
+
+// The same latitudes, at every longitude.
+pub fn Bounds.all_round(self) -> Extent { Bounds { ..self, west: -half_turn, east: half_turn } }
 
 pub spec fn Bounds.holds(self, point: Point) -> Bool {
   @south <= point.y <= @north

@@ -1,6 +1,6 @@
 // Draws the ground between two meridians and two parallels, as one or two rectangles.
 
-import ../problems { Collapse, Place }
+import ../problems { Collapse, CollapseKind, Place }
 import ./bounds { Bounds, Extent }
 import ./dateline { Vertex, slack }
 import ./grid { Grid, Point, full_turn, half_turn }
@@ -11,16 +11,15 @@ import ./polygons { Polygon }
 pub fn sides(south_west: Vertex, north_east: Vertex) -> Bounds {
   (from, to) = (south_west.point, north_east.point)
   wrapped = Bounds { west: from.x, south: from.y, east: to.x, north: to.y }
-  everywhere = Bounds { ..wrapped, west: -half_turn, east: half_turn }
   (west, east) = (south_west.given_longitude, north_east.given_longitude)
-  if is_full_turn(west, east) { return everywhere }
+  if is_full_turn(west, east) { return wrapped.all_round() }
 
   // Longitudes that are whole turns apart differ in their last bits, which isn't a gap.
   gap = (from.x - to.x).floor_mod(full_turn)
   if west - east > 180.0 and gap <= slack { return Bounds { ..wrapped, east: from.x } }
 
   // Floats can differ by less than a unit.
-  if west > east and gap == 0 { everywhere } else { wrapped }
+  if west > east and gap == 0 { wrapped.all_round() } else { wrapped }
 }
 
 // Whether east is 360 or more above west, give or take the error in floats. That grows with their
@@ -37,7 +36,7 @@ pub fn draw(
   edit report: List<Collapse>,
 ) -> List<Polygon> {
   drawn = pieces(given, rounding)
-  if drawn.is_empty() { report.push(Collapse { place, kind: :vanished }) }
+  if loss(given, drawn, rounding) is some(kind) { report.push(Collapse { place, kind }) }
   drawn.map(piece => polygons.rectangle(piece))
 }
 
@@ -50,9 +49,21 @@ fn pieces(given: Bounds, rounding: Grid) -> List<Extent> {
   // Whether it's cut is decided before rounding, so that the precision can't change its way round.
   cut: List<Extent> = if given.west <= given.east {
     [whole]
+  } else if low.x == high.x {
+    // The two pieces would share a side, so they're joined.
+    [whole.all_round()]
   } else {
     [Bounds { ..whole, west: -half_turn }, Bounds { ..whole, east: half_turn }]
   }
 
   cut.filter(piece => piece.west < piece.east and piece.south < piece.north)
+}
+
+// If rounding has closed the gap between the sides, it's reported as for any band around the world.
+fn loss(given: Bounds, drawn: [Extent], rounding: Grid) -> CollapseKind? {
+  piece = drawn.first() else return :vanished
+  if piece != piece.all_round() or given == given.all_round() { return none }
+
+  seam = rounding.round(Point { x: given.west, y: given.south })
+  if seam.x.abs() == half_turn { :pinched } else { :flattened }
 }

@@ -114,6 +114,22 @@ test "a west that's just above east goes all the way round" {
     == "[10.000000000001,0,10,5]"
 }
 
+test "sides that round together are joined, and reported as a band's ends are" {
+  (west, east, expected) = each(
+    (10.2, 10.1, "flattened"),
+    (0.0, 359.9, "flattened"),
+    (-179.9, 179.9, "pinched"),
+    (180.0, 179.9, "pinched"),
+    (179.9, 179.8, "pinched"),
+    (-179.8, -179.9, "pinched"),
+  )
+
+  expect drawn(box(west, 0.0, east, 5.0), 0) == band
+  expect kinds(box(west, 0.0, east, 5.0), 0) == expected
+  expect kinds(box(west, 0.0, east, 5.0), 1) == ""
+  expect kinds(box(west, 0.0, east, 0.4), 0) == "vanished"
+}
+
 test "neighboring tiles round their shared side alike" {
   expect sound(box(11.25, 48.922499, 16.875, 52.48278), 2)
     == "Polygon [[[11.25,48.92],[16.88,48.92],[16.88,52.48],[11.25,52.48],[11.25,48.92]]]"
