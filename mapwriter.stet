@@ -258,6 +258,9 @@ fn read_tolerance(given: Feature, feature: Size) -> Tolerance? {
 }
 
 fn read_box(south_west: Position, north_east: Position, place: Place) -> Bounds {
+  claim fails == is_refused_box(south_west, north_east)
+  claim if succeeds { result == sides_of(south_west, north_east) }
+
   corners = read_vertices([south_west, north_east], place)
   if south_west.latitude > north_east.latitude {
     fail Refusal { place, reason: :south_above_north }

@@ -29,7 +29,9 @@ spec fn Shape.is_drawn_as(self, geometry: Geometry, rounding: Grid) -> Bool {
       and drawn.is_empty() == every positions in given {
         dateline.rounds_to_one_place(vertices_of(positions), rounding)
       }
-    :areas(_) | :box(_, _) => geometry is :polygons(_)
+    :areas(_) => geometry is :polygons(_)
+    :box(south_west, north_east) => geometry is :polygons(drawn)
+      and boxes.is_drawn_as(sides_of(south_west, north_east), drawn, rounding)
   }
 }
 
@@ -136,6 +138,11 @@ spec fn vertices_of(positions: [Position]) -> [Vertex] {
     given_longitude: position.longitude,
     given_latitude: position.latitude,
   })
+}
+
+spec fn sides_of(south_west: Position, north_east: Position) -> Bounds {
+  corners = vertices_of([south_west, north_east])
+  boxes.sides(corners[0], corners[1])
 }
 
 spec fn Sheet.text(self, features: [Feature]) -> [u8] {

@@ -1,5 +1,7 @@
 // Draws the ground between two meridians and two parallels, as one or two rectangles.
 
+part boxes_spec
+
 import ../problems { Collapse, CollapseKind, Place }
 import ./bounds { Bounds, Extent }
 import ./dateline { Vertex, slack }
@@ -9,6 +11,12 @@ import ./polygons { Polygon }
 // Once they're wrapped, sides on one meridian could have all of the world between them or none of
 // it, so the longitudes as given decide.
 pub fn sides(south_west: Vertex, north_east: Vertex) -> Bounds {
+  // Unless it's a full turn or its sides all but meet, it's just the corners that were given.
+  claim result.south == south_west.point.y and result.north == north_east.point.y
+  claim is_full_turn(south_west.given_longitude, north_east.given_longitude)
+    or (south_west.point.x - north_east.point.x).floor_mod(full_turn) <= slack
+    or (result.west == south_west.point.x and result.east == north_east.point.x)
+
   (from, to) = (south_west.point, north_east.point)
   wrapped = Bounds { west: from.x, south: from.y, east: to.x, north: to.y }
   (west, east) = (south_west.given_longitude, north_east.given_longitude)
@@ -35,6 +43,10 @@ pub fn draw(
   rounding: Grid,
   edit report: List<Collapse>,
 ) -> List<Polygon> {
+  claim is_drawn_as(given, result, rounding) and polygons.all_on_grid(result, rounding)
+  claim if result.is_empty() { report.has(Collapse { place, kind: :vanished }) }
+  claim every entry in old report { report.has(entry) }
+
   drawn = pieces(given, rounding)
   if loss(given, drawn, rounding) is some(kind) { report.push(Collapse { place, kind }) }
   drawn.map(piece => polygons.rectangle(piece))
@@ -42,9 +54,17 @@ pub fn draw(
 
 // The rounded pieces, from west to east on the map.
 fn pieces(given: Bounds, rounding: Grid) -> List<Extent> {
+  claim is_tiled_by(given, result, rounding)
+  claim every piece in result { piece.west < piece.east and piece.south < piece.north }
+
   low = rounding.round(Point { x: given.west, y: given.south })
   high = rounding.round(Point { x: given.east, y: given.north })
   whole = Bounds { west: low.x, south: low.y, east: high.x, north: high.y }
+  proof stays_on_its_side(whole.west, given.west, rounding)
+  proof stays_on_its_side(whole.south, given.south, rounding)
+  proof stays_on_its_side(whole.east, given.east, rounding)
+  proof stays_on_its_side(whole.north, given.north, rounding)
+  proof stays_on_its_side(-half_turn, -half_turn, rounding)
 
   // Whether it's cut is decided before rounding, so that the precision can't change its way round.
   cut: List<Extent> = if given.west <= given.east {

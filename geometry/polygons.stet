@@ -3,7 +3,7 @@
 import ./bounds { Bounds, Extent }
 import ./dateline { is_short }
 import ./edges { Edge }
-import ./grid { Grid, Point, half_turn }
+import ./grid { Grid, Longitude, Point, half_turn }
 import ./loops { Step, is_loop }
 import ./sweep
 
@@ -42,10 +42,30 @@ spec fn shoelace(points: [Point]) -> Int {
   range_list(1, points.size).sum(i => points[i - 1].x * points[i].y - points[i].x * points[i - 1].y)
 }
 
+// A rectangle's ring starts at its southwest corner, and is at its northeast one halfway along.
+pub spec fn Polygon.sides(self) -> Bounds {
+  (low, high) = (@outline.points[0], @outline.points[(@outline.points.size - 1) / 2])
+  Bounds { west: low.x, south: low.y, east: high.x, north: high.y }
+}
+
+// It has only its corners, and if it's over 180 degrees wide, two points on the prime meridian.
+pub spec fn Polygon.is_rectangle(self) -> Bool {
+  Bounds { west, south, east, north } = @sides()
+  stops: [Longitude] = if east - west > half_turn { [west, 0, east] } else { [west, east] }
+  west < east
+    and south < north
+    and @holes.is_empty()
+    and @outline.points
+      == stops.map(x => Point { x, y: south })
+        + stops.reversed().map(x => Point { x, y: north })
+        + [Point { x: west, y: south }]
+}
+
 // No segment may span over 180 degrees, so a wider rectangle gets points on the prime meridian,
 // which it's sure to cross.
 pub fn rectangle(extent: Extent) -> Polygon {
   require extent.west < extent.east and extent.south < extent.north
+  claim result.is_rectangle() and result.sides() == extent
 
   Bounds { west, south, east, north } = extent
   (south_west, south_east) = (Point { x: west, y: south }, Point { x: east, y: south })
@@ -57,6 +77,7 @@ pub fn rectangle(extent: Extent) -> Polygon {
     [south_west, south_stop, south_east, north_east, north_stop, north_west, south_west]
   }
 
+  prove shoelace(points) == 2 * (east - west) * (north - south)
   Polygon { outline: Ring { points }, holes: [] }
 }
 
