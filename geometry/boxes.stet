@@ -60,6 +60,8 @@ fn pieces(given: Bounds, rounding: Grid) -> List<Extent> {
   low = rounding.round(Point { x: given.west, y: given.south })
   high = rounding.round(Point { x: given.east, y: given.north })
   whole = Bounds { west: low.x, south: low.y, east: high.x, north: high.y }
+
+  // Rounding the four sides moves no square in or out of the box, and nor does cutting it.
   proof stays_on_its_side(whole.west, given.west, rounding)
   proof stays_on_its_side(whole.south, given.south, rounding)
   proof stays_on_its_side(whole.east, given.east, rounding)
