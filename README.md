@@ -2,7 +2,8 @@
 
 A Stet package that writes points, routes and areas as GeoJSON (RFC 7946). It cuts shapes at the
 date line, puts each hole in the right piece, orients rings, rounds coordinates consistently, adds
-bounding boxes and reports whatever collapsed. Routes and areas can follow great circles.
+bounding boxes and reports whatever collapsed. Routes and areas can follow great circles, and
+an area can be made from a box's four numbers.
 
 Add it to your project with `stet add PATH/TO/mapwriter local/mapwriter`, and then:
 
@@ -32,6 +33,7 @@ demo/main.stet also draws an area with holes. Run it with `stet run demo/main.st
 | `at(longitude, latitude)` | Makes a position, in degrees. A longitude such as 190 wraps around. |
 | `point(position)`, `route(positions)`, `area(outline, holes)` | Make a feature. Holes are optional. A ring may run either way, and needn't be closed. |
 | `points`, `routes`, `areas` | Make one feature from a list of positions, of routes, or of `Area { outline, holes }`. |
+| `box(west, south, east, north)` | Makes an area from the four numbers of a map view, a tile or an extent. |
 | `feature.with_property(name, value)` | Sets a property to any value that is `Json`. |
 | `feature.with_id(text)`, `with_numeric_id(n)` | Set the feature's id. |
 | `feature.with_great_circles(tolerance)` | Has its legs follow great circles, to within a tolerance in degrees. |
@@ -44,6 +46,24 @@ given.
 
 `write` fails with a `Refusal` if a ring encircles a pole, a latitude isn't from -90 to 90, or a
 longitude isn't finite. It has the `place` and the `reason`, and prints as an explanation.
+
+## Boxes
+
+```stet
+fiji = box(177.0, -21.0, -178.0, -12.0).with_property("name", "Fiji")
+```
+
+The numbers are west, south, east and north, as in a GeoJSON bounding box. **A box goes east from
+west until it reaches east,** even if that's the long way round, so west may be the greater number.
+If east is 360 or more above west, give or take the error in floats, it covers every longitude.
+Otherwise, if both are the same meridian, it has no width and is reported as `:vanished`.
+
+A box is rounded, cut and reported like any other area. Each piece is a rectangle with just its
+corners, except that one over 180 degrees wide also has two positions at longitude 0, so that no
+segment jumps. Its sides stay on their meridians and parallels, even if you ask for great circles.
+
+`write` refuses a box whose south is above its north (`:south_above_north`). For a bad longitude or
+latitude, west and south are position 0, and east and north are position 1.
 
 ## Great circles
 
@@ -58,7 +78,7 @@ ellipsoid can be further away than the tolerance.
 
 - **The tolerance** is how far the line may be from the arc before rounding, in degrees on the flat
   map. It's from 0.000001 to 1, and counts as one step of the precision if it's finer than that.
-  Asking again replaces it, and it has no effect on points.
+  Asking again replaces it, and it has no effect on points or a box.
 - **Positions are added** on the arc where they're needed. A long flight gets about 50 at 0.01, and
   ten times as many for a tolerance that's a hundred times finer. At one tolerance, a leg gets the
   same ones in either direction and in any feature, so neighbors have no slivers between them.
@@ -106,19 +126,26 @@ They hold for curved features as well as straight ones.
 - **A point** is written at the nearest value, with halves going east and north, so equal points
   round identically. Routes and rings use the same rounding, but that their corners are the rounded
   positions, and that they follow the path or cover the ground that was given, is only tested.
+- **A box covers just its ground.** Think of the map as squares that are one step of the precision
+  wide. A square is in one of the box's pieces if its middle is between the sides, and otherwise in
+  none. Each piece is a rectangle with no more positions than are described above. Deciding that a
+  box covers every longitude, or that sides within 4e-13 are the same meridian, is only tested.
+- **Boxes that share a side have no gap or overlap.** If a box is split along a meridian or a
+  parallel, its two parts together cover the same squares as it does, each of them once.
 - **A bounding box** holds every point and segment of its feature, or of the whole collection, and
   is only left out if there are none. That it's the narrowest is only tested.
 - **`write` refuses** exactly when a position or a tolerance isn't valid, a curved leg has opposite
-  ends, or a ring as given goes further one way in longitude than it comes back. So curving a ring
-  never changes whether it encircles a pole. Deciding that a tolerance is valid or that ends are
-  opposite is only tested, and so are the refusal's place and reason.
+  ends, a box's south is above its north, or a ring as given goes further one way in longitude than
+  it comes back. So curving a ring never changes whether it encircles a pole. Deciding that a
+  tolerance is valid or that ends are opposite is only tested, and so are the refusal's place and
+  reason.
 - **A curved leg gets the same added positions in both directions,** before they're rounded and cut.
   That it's then written the same is only tested. So is all of the trigonometry: that the positions
   are on the arc, and that the line is within the tolerance.
 - **The report** has each route that rounds to one place, each other route's count of merged
-  positions among those given, and each area of a feature that has nothing left, all at the right
-  place. Telling a merged position from an exact repeat is only tested. So is the rest of the report,
-  including pinches, and that it has no false entries.
+  positions among those given, and each area or box of a feature that has nothing left, all at the
+  right place. Telling a merged position from an exact repeat is only tested. So is the rest of the
+  report, including pinches, and that it has no false entries.
 - **Every loop ends,** and no index, conversion or sum in the package can fail, apart from the checks
   below.
 
@@ -161,6 +188,11 @@ compared with a model that halves arcs in space. They have to be within the tole
 but a cut if they're nearly straight, and be written the same in reverse and whole turns away. Legs
 over or to a pole are tested by examples. Random curved areas have to be written and reported just as
 straight ones that are given the added positions, apart from the count of merged positions.
+
+Random boxes have to get the same corners, bounding box and report as the areas that spell them out.
+A row of them round the world has to be written with no gap or overlap, and a view that's computed
+to be 360 degrees wide has to be the whole world. test/tiles.stet writes a million tiles, which
+takes about a second.
 
 test/great_circles.stet times curves. Ten thousand long flights at 0.01 take about 0.3 seconds, and a
 million short legs take up to a quarter longer than they do straight.
