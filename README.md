@@ -109,43 +109,48 @@ kind of entry. Routes aren't pinched.
 
 ## What's proved
 
-The proofs start from the whole numbers that each position is read into, and end at the text that
-`write` returns. Reading floats into those numbers, which includes wrapping a longitude and deciding
-that a position is valid, is only tested. mapwriter_spec.stet has the terms of the claims on `write`.
-They hold for curved features as well as straight ones.
+These hold for curved features as well as straight ones. mapwriter_spec.stet has the terms of the
+claims on `write`. Two gaps apply throughout:
+
+- The proofs start once each position has been read into whole numbers. The calls that make a
+  feature are only tested, and so is reading its floats: wrapping a longitude, and deciding that a
+  position or a tolerance is valid.
+- That a route follows the path that was given, or that an area covers the ground that was given
+  with each hole in the right piece, is only tested. So is rounding their corners as points are.
+
+The rules:
 
 - **The text** is the layout in geojson_spec.stet, with one feature for each that was given, in
   order. That the layout is valid GeoJSON, and how ids and property values are encoded, is only
   tested.
 - **No segment** of a route or a ring spans more than 180 degrees of longitude.
-- **Every ring is closed.** Every outer ring runs counterclockwise and every hole clockwise, by the
-  sign of its area. Rings are sorted into the two by that sign, and it's checked on every call that
-  it isn't zero. That the right rings end up as holes, in the right piece, is only tested.
+- **Every ring is closed.** Outer rings run counterclockwise and holes clockwise, by the sign of
+  their area. That no ring has an area of zero is checked on every call.
 - **Every coordinate** of a point, a line or a ring is printed exactly, as a plain decimal with no
   more places than the precision.
 - **A point** is written at the nearest value, with halves going east and north, so equal points
-  round identically. Routes and rings use the same rounding, but that their corners are the rounded
-  positions, and that they follow the path or cover the ground that was given, is only tested.
+  round identically.
 - **A box covers just its ground.** Think of the map as squares that are one step of the precision
-  wide. A square is in one of the box's pieces if its middle is between the sides, and otherwise in
-  none. Each piece is a rectangle with no more positions than are described above. Deciding that a
-  box covers every longitude, or that sides within 4e-13 are the same meridian, is only tested.
-- **Boxes that share a side have no gap or overlap.** If a box is split along a meridian or a
-  parallel, its two parts together cover the same squares as it does, each of them once.
+  wide. A square is covered once if its middle is in the box, and otherwise not at all. Each piece
+  is a rectangle with no spare positions. Telling that a box is 360 degrees wide or more is only
+  tested. So are the longitudes that such a box covers, and those of one whose sides are within
+  4e-13 of the same meridian.
+- **Boxes that share a side have no gap or overlap,** if both give that side as the same number.
+  Sides that differ by the error in floats, such as 0.45 and 0.3 + 0.15, can round a step apart.
 - **A bounding box** holds every point and segment of its feature, or of the whole collection, and
   is only left out if there are none. That it's the narrowest is only tested.
 - **`write` refuses** exactly when a position or a tolerance isn't valid, a curved leg has opposite
-  ends, a box's south is above its north, or a ring as given goes further one way in longitude than
-  it comes back. So curving a ring never changes whether it encircles a pole. Deciding that a
-  tolerance is valid or that ends are opposite is only tested, and so are the refusal's place and
-  reason.
+  ends, a box's south is above its north, or a ring encircles a pole. That means that the ring as
+  given goes further one way in longitude than it comes back, so curving it makes no difference.
+  Deciding that ends are opposite is only tested, and so are the refusal's place and reason.
 - **A curved leg gets the same added positions in both directions,** before they're rounded and cut.
   That it's then written the same is only tested. So is all of the trigonometry: that the positions
   are on the arc, and that the line is within the tolerance.
-- **The report** has each route that rounds to one place, each other route's count of merged
-  positions among those given, and each area or box of a feature that has nothing left, all at the
-  right place. Telling a merged position from an exact repeat is only tested. So is the rest of the
-  report, including pinches, and that it has no false entries.
+- **The report** has each route that rounds to one place, and each other route's count of merged
+  positions. If nothing at all is left of a feature, it has each of its areas, or its box. These
+  entries are at the right places. The rest is only tested: an area that vanishes beside others that
+  are written, what happens to rings and holes, telling a merged position from an exact repeat, and
+  that no entry is false.
 - **Every loop ends,** and no index, conversion or sum in the package can fail, apart from the checks
   below.
 
