@@ -54,3 +54,51 @@ Each of these follows the written rules, but could hurt a user.
 The other gaps that README.md and NOTES.md name were as described where they were tried: the usual
 world rectangle vanishes, the usual Antarctica is refused, a route drops an edge from -180 to 180
 (the owner has settled all three), and 400,000 crossings of the date line took 16 s.
+
+## 2027-01-09, of 0abe12a
+
+One small bug was found, in the report. No wrong geometry was found, and nothing panicked. The code
+hasn't changed since the review above, so its bug and questions are still open.
+
+### What was tried
+This looked where the review above didn't, from a separate project that used `stet add`.
+
+- 25,000 areas, straight and curved, given in other ways: from another corner, reversed, closed, with
+  repeats, whole turns away and with the holes reordered. The text was always the same, and so was
+  the report, apart from reordering. Writing the output again changed and reported nothing.
+- 36,000 curved areas and routes of several legs, with corners at the poles and on the date line,
+  against the ground and path on a sphere. 40,000 pairs of neighbors added up to exactly their whole.
+- 400,000 sound areas at 0 places, some with touches as given, against an exact model of which rings
+  are pinched, looking for false entries. Entries weren't judged in the 4% where an edge may be bent.
+- 120,000 rectangles with overlapping holes, written again without the holes that were `:outside`.
+- 40,000 mixed collections: the narrowest bounding boxes, and each feature the same as by itself.
+- 20,000 points at every precision, from the smallest float to the largest. Properties that are
+  none, raw JSON, times, variants and large numbers, and 200,000 on one feature.
+- Large inputs: 50,000 holes across the date line, 100,000 outside their outline, thousands that
+  overlap or nest, 500,000 parts, a closed track of 500,000 positions, and curved areas at the finest
+  tolerance. None took over 11 s. A coarse precision can cost more than a fine one: an outline of
+  100,000 thin bars of random heights took 0.1 s at 6 places, and 7 s and 2.6 GB at 2.
+
+### Bugs
+1. **Holes that overlap can take away a whole piece of an area, and all be reported as left out.**
+   - Input: the outline 170 0, 190 0, 190 10, 170 10, with the hole 180.2 0.2, 189.8 0.2, 189.8 9.8,
+     180.2 9.8 given twice, at 0 places.
+   - Right answer: the first hole is `:flattened`, as it is when it's given once, and only its copy is
+     `:outside`. README.md says that an `:outside` hole "was left out", but with both left out, the
+     area has two pieces. At 1 place, only the copy is `:outside`.
+   - What it did: it wrote just the piece from 170 to 180, which is right, with the outline
+     `:flattened` and both holes `:outside`. So the report says that no hole was used, when they took
+     half of the area. A caller who deletes the holes that were left out gets a different map.
+   - It needs no repeat, rounding or date line. At 6 places, take the rectangle from 0 0 to 6 2, with
+     rectangular holes from 1 0 to 5 2, from 2 0 to 7 4, and from 4 0 to 6 4. The last two are both
+     `:outside`, but the ground from 5 to 6, which only they cover, is gone. Of the 120,000
+     rectangles above, 222 were like that.
+
+### For the owner to decide
+NOTES.md allows this, but it could mislead a user.
+
+1. **Should a thin hole that's well inside its outline be called `:outside`?** At 2 places, the square
+   from 0 0 to 10 10 with the hole 1 1, 9 1.01, 5 1.01 is written whole, with an empty report. Add the
+   hole 5 10, 4 8, 6 8, which touches the far side as a hole may. The first hole is then dropped, "as
+   it's outside the outline or within other holes", though it's neither. That reads as a mistake in
+   the data, where `:vanished` would point to the precision.
