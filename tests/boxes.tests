@@ -69,13 +69,14 @@ test "a box whose east is 360 or more above its west covers every longitude" {
   (west, east) = each(
     (-180.0, 180.0),
     (0.0, 360.0),
+    (10.0, 370.0),
     (180.0, 540.0),
     (-200.5, 170.0),
     (-540.0, 540.0),
     (F64.min_value(), F64.max_value()),
   )
 
-  expect sound(box(west, 0.0, east, 5.0), each(0, 12)) == band
+  expect sound(box(west, 0.0, east, 5.0), each(0, 1, 12)) == band
   expect member(box(west, -90.0, east, 90.0), "bbox") == "[-180,-90,180,90]"
 }
 
@@ -108,10 +109,38 @@ test "otherwise sides on the same meridian have no width, whatever the error in 
   expect kinds(box(west, 0.0, east, 5.0), 12) == "vanished"
 }
 
-test "a west that's just above east goes all the way round" {
-  expect sound(box(10.000000000000002, 0.0, 10.0, 5.0), 12) == band
+test "nor has a box whose west is above its east, or whole turns above, by the error in floats" {
+  (west, east, precision) = each(
+    (0.30000000000000004, 0.3, 6),
+    (8360.3, 8000.299999999999, 6),
+    (0.45, 0.44999999999999996, 1),
+    (327.78499999999997, -32.215, 2),
+    (16.45705504026148, -343.5429449597385, 12),
+    (10.000000000000002, 10.0, 12),
+    (10.0000000000004, 10.0, 12),
+    (F64.max_value(), F64.min_value(), 0),
+  )
+
+  feature = box(west, 0.0, east, 5.0)
+  expect drawn(feature, precision) == "null"
+  expect not write([feature], precision).geojson.contains("bbox")
+  expect report(feature, precision) == [Collapse { place: Place { feature: 0 }, kind: :vanished }]
+}
+
+test "a west that's any further above east goes all the way round" {
+  expect sound(box(10.000000000001, 0.0, 10.0, 5.0), 12)
+    == "MultiPolygon [[[[-180,0],[0,0],[10,0],[10,5],[0,5],[-180,5],[-180,0]]],"
+      + "[[[10.000000000001,0],[180,0],[180,5],[10.000000000001,5],[10.000000000001,0]]]]"
+
   expect member(box(each(10.000000000001, 370.000000000001), 0.0, 10.0, 5.0), "bbox", 12)
     == "[10.000000000001,0,10,5]"
+
+  expect drawn(box(10.0000000000005, 0.0, 10.0, 5.0)) == band
+}
+
+test "a west that's below east by the error in floats may round a step from it" {
+  expect sound(box(0.44999999999999996, 0.0, 0.45, 5.0), 1)
+    == "Polygon [[[0.4,0],[0.5,0],[0.5,5],[0.4,5],[0.4,0]]]"
 }
 
 test "sides that round together are joined, and reported as a band's ends are" {
