@@ -2,7 +2,7 @@
 
 import mapwriter { Feature, Position, Precision, area, at, box }
 import random { Rng }
-import ./helpers { member, report }
+import ./helpers { kinds, member, report }
 import ./model { Ring, exact, exact_turn, pairs, read_positions }
 import ./scribbles { batch }
 
@@ -136,5 +136,34 @@ fn check_view(take rng: Rng) {
   ] {
     expect rings(box(west, 0.0, east, 5.0), 12) == world
     expect report(box(west, 0.0, east, 5.0), 12).is_empty()
+  }
+}
+
+test "a box from a meridian to itself vanishes at every precision, however it's computed" (
+  seed: u32,
+) {
+  for rng in take batch(seed) { check_meridian(rng) }
+}
+
+fn check_meridian(take rng: Rng) {
+  // It's often a half, where the least error changes the rounding.
+  precision: Precision = rng.below(13)
+  meridian = if rng.chance(0.5) {
+    degrees(pick_longitude(edit rng, precision))
+  } else {
+    (rng.float() - 0.5) * 10.0.powi(rng.below(16))
+  }
+
+  turns = 360.0 * F64(rng.below(30))
+  for (west, east) in [
+    (meridian + turns, meridian),
+    (meridian, meridian - turns),
+    (meridian.nextafter(F64.infinity()), meridian),
+    (meridian + 1e-13, meridian),
+  ] {
+    for places in [precision, 0, 12] {
+      expect kinds(box(west, 0.0, east, 5.0), places) == "vanished"
+      expect rings(box(west, 0.0, east, 5.0), places).is_empty()
+    }
   }
 }
