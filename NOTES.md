@@ -20,6 +20,7 @@ None.
 12. Rules 1 to 9 hold for a curved feature too, as if its added positions had been given.
 13. A box covers just the ground between its sides, to within the rounding.
 14. Boxes that share a side are written with no gap or overlap between them.
+15. Whether a box's sides are the same meridian doesn't depend on the precision.
 
 ## Other rules
 - A route round the world is written. Only an area's outline or hole can encircle a pole.
@@ -91,10 +92,8 @@ None.
 ### Boxes
 - A piece that's more than 180 degrees wide has a position at longitude 0 on its south and north
   sides, since rule 1 needs one. No other piece has more than its corners.
-- East counts as 360 above west if it's short by at most 4e-13, plus the error in floats of that
-  size, which is 2^-52 of the larger longitude. Equal numbers never count, however large.
-- If west is whole turns above east, give or take 4e-13, they're the same meridian. But a west that's
-  only a hair above east as given, such as 10.000000000000002 and 10, goes all the way round.
+- Equal numbers never count as a full turn, however large.
+- If west is a turn or more above east, they're also the same meridian if, read to 13 places, west is
+  at most 4e-13 past whole turns.
 - If rounding closes the gap between a box's sides, it's written from -180 to 180, and reported as a
   band around the world is: `:pinched` if they meet on the date line, and otherwise `:flattened`.
-  Sides that agree to 13 places had no gap, so that isn't reported.

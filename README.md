@@ -58,6 +58,12 @@ west until it reaches east,** even if that's the long way round, so west may be 
 If east is 360 or more above west, give or take the error in floats, it covers every longitude.
 Otherwise, if both are the same meridian, it has no width and is reported as `:vanished`.
 
+**The error in floats** is up to 4e-13 degrees, plus 2^-52 of the larger longitude. If west is the
+greater number, and is within that of a whole number of turns above east, zero included, they're the
+same meridian at every precision. So the box from 0.1 + 0.2 to 0.3 vanishes, but the one from
+10.000000000001 to 10 goes round the world. The boxes on either side of one that vanishes this way
+don't count as sharing a side.
+
 A box is rounded, cut and reported like any other area. Each piece is a rectangle with just its
 corners, except that one over 180 degrees wide also has two positions at longitude 0, so that no
 segment jumps. Its sides stay on their meridians and parallels, even if you ask for great circles.
@@ -132,9 +138,9 @@ The rules:
   round identically.
 - **A box covers just its ground.** Think of the map as squares that are one step of the precision
   wide. A square is covered once if its middle is in the box, and otherwise not at all. Each piece
-  is a rectangle with no spare positions. Telling that a box is 360 degrees wide or more is only
-  tested. So are the longitudes that such a box covers, and those of one whose sides are within
-  4e-13 of the same meridian.
+  is a rectangle with no spare positions. Telling that a box is 360 degrees wide or more, or that
+  its sides are the same meridian, is only tested. So are the longitudes that are covered by a box
+  that wide, or by one whose sides are within 4e-13 of the same meridian once they're read.
 - **Boxes that share a side have no gap or overlap,** if both give that side as the same number.
   Sides that differ by the error in floats, such as 0.45 and 0.3 + 0.15, can round a step apart.
 - **A bounding box** holds every point and segment of its feature, or of the whole collection, and
@@ -196,8 +202,8 @@ straight ones that are given the added positions, apart from the count of merged
 
 Random boxes have to get the same corners, bounding box and report as the areas that spell them out.
 A row of them round the world has to be written with no gap or overlap, and a view that's computed
-to be 360 degrees wide has to be the whole world. test/tiles.stet writes a million tiles, which
-takes about a second.
+to be 360 degrees wide has to be the whole world. One that's computed to go from a meridian to
+itself has to vanish. test/tiles.stet writes a million tiles, which takes about a second.
 
 test/great_circles.stet times curves. Ten thousand long flights at 0.01 take about 0.3 seconds, and a
 million short legs take up to a quarter longer than they do straight.

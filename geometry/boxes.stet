@@ -11,30 +11,45 @@ import ./polygons { Polygon }
 // Once they're wrapped, sides on one meridian could have all of the world between them or none of
 // it, so the longitudes as given decide.
 pub fn sides(south_west: Vertex, north_east: Vertex) -> Bounds {
+  spec is_line = is_same_meridian(south_west.given_longitude, north_east.given_longitude)
+  claim if is_line { result.west == result.east }
+
   // Unless it's a full turn or its sides all but meet, it's just the corners that were given.
   claim result.south == south_west.point.y and result.north == north_east.point.y
   claim is_full_turn(south_west.given_longitude, north_east.given_longitude)
+    or is_line
     or (south_west.point.x - north_east.point.x).floor_mod(full_turn) <= slack
     or (result.west == south_west.point.x and result.east == north_east.point.x)
 
   (from, to) = (south_west.point, north_east.point)
   wrapped = Bounds { west: from.x, south: from.y, east: to.x, north: to.y }
   (west, east) = (south_west.given_longitude, north_east.given_longitude)
-  if is_full_turn(west, east) { return wrapped.all_round() }
 
-  // Longitudes that are whole turns apart differ in their last bits, which isn't a gap.
+  // A turn or more away, the slack is also allowed once they're read, which can add most of a unit.
   gap = (from.x - to.x).floor_mod(full_turn)
-  if west - east > 180.0 and gap <= slack { return Bounds { ..wrapped, east: from.x } }
+  if is_same_meridian(west, east) or (west - east > 180.0 and gap <= slack) {
+    return Bounds { ..wrapped, east: from.x }
+  }
 
-  // Floats can differ by less than a unit.
-  if west > east and gap == 0 { wrapped.all_round() } else { wrapped }
+  if is_full_turn(west, east) { wrapped.all_round() } else { wrapped }
 }
 
-// Whether east is 360 or more above west, give or take the error in floats. That grows with their
-// size, as when a map has been panned round the world many times.
+// Whether east is 360 or more above west, give or take the error in floats.
 fn is_full_turn(west: F64, east: F64) -> Bool {
-  error = grid.to_degrees(slack) + F64.epsilon() * west.abs().max_ignoring_nan(east.abs())
-  east > west and east - west >= 360.0 - error
+  east > west and east - west >= 360.0 - float_error(west, east)
+}
+
+// Whether west is above east by whole turns or by none, give or take the error in floats.
+fn is_same_meridian(west: F64, east: F64) -> Bool {
+  // This is NaN if the difference overflows, and then the error is far more than a turn.
+  excess = (west - east).floor_mod(360.0)
+  error = float_error(west, east)
+  west > east and not (error < excess < 360.0 - error)
+}
+
+// It grows with their size, as when a map has been panned round the world many times.
+fn float_error(west: F64, east: F64) -> F64 {
+  grid.to_degrees(slack) + F64.epsilon() * west.abs().max_ignoring_nan(east.abs())
 }
 
 pub fn draw(
