@@ -78,6 +78,26 @@ test "a hole that takes away a whole piece isn't called outside" {
   expect kinds(atoll, 0) == "flattened, hole 0 flattened"
 }
 
+test "of holes that take the same ground, the earliest is used" {
+  lagoon = path("180.2 0.2, 189.8 0.2, 189.8 9.8, 180.2 9.8")
+  twice = area(path("170 0, 190 0, 190 10, 170 10"), [lagoon, lagoon])
+  expect drawn(twice, 0) == "Polygon [[[170,0],[180,0],[180,10],[170,10],[170,0]]]"
+  expect kinds(twice, 0) == "flattened, hole 0 flattened, hole 1 outside"
+  expect kinds(twice, 1) == "hole 1 outside"
+
+  holes = ["1 0, 5 0, 5 2, 1 2", "2 0, 7 0, 7 4, 2 4", "4 0, 6 0, 6 4, 4 4"]
+  overlapping = area(path("0 0, 6 0, 6 2, 0 2"), holes.map(path))
+  expect drawn(overlapping) == "Polygon [[[0,0],[1,0],[1,2],[0,2],[0,0]]]"
+  expect kinds(overlapping)
+    == "crossed, flattened, hole 0 crossed, hole 0 flattened, hole 1 crossed, hole 1 flattened, "
+      + "hole 2 outside"
+}
+
+test "but not if its ground is all taken by a later hole that's used anyway" {
+  feature = pacific(["182 2, 184 2, 184 4", "180 0, 190 0, 190 9, 180 9"])
+  expect kinds(feature) == "flattened, hole 0 outside, hole 1 flattened"
+}
+
 test "a wall that rounds to nothing opens the hole" {
   feature = square(["3 0.1, 6 0.1, 3 3"])
   expect drawn(feature, 0) == "Polygon [[[0,0],[3,0],[3,3],[6,0],[9,0],[9,9],[0,9],[0,0]]]"
