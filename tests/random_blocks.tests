@@ -98,3 +98,61 @@ fn check_blocks(take rng: Rng) {
     }
   }
 }
+
+test "the holes that are called outside can all be deleted" (seed: u32) {
+  for rng in take batch(seed) { check_overlaps(rng) }
+}
+
+// Holes that reach past the outline's east side, and so often take all of it between them.
+fn pick_overlapping_holes(edit rng: Rng) -> List<List<Square>> {
+  var holes = List<List<Square>>()
+  for _ in 0..2 + rng.below(5) {
+    (west, east) = (1 + rng.below(4), size - rng.below(2))
+    (south, north) = (rng.below(3), size - rng.below(3))
+    holes.push(
+      if not holes.is_empty() and rng.chance(0.25) {
+        holes[rng.below(holes.size)]
+      } else {
+        [(west, south), (east, south), (east, north), (west, north), (west, south)]
+      }
+    )
+  }
+
+  holes
+}
+
+fn check_overlaps(take rng: Rng) {
+  outline: List<Square> = if rng.chance(0.5) {
+    pick_corners(edit rng)
+  } else {
+    [(0, 1), (5, 1), (5, 5), (0, 5), (0, 1)]
+  }
+
+  rings = [outline] + pick_overlapping_holes(edit rng)
+  blocks = rings.map(corners => Block(corners))
+  ground = ground_of(blocks)
+  if ground.is_empty() { return }
+
+  // The holes over each of the outline's squares that has any.
+  holes = List.filled_by(rings.size - 1, hole => hole + 1)
+  piles = blocks[0].inside
+    .map(square => holes.filter(hole => blocks[hole].inside.has(square)))
+    .filter(pile => not pile.is_empty())
+
+  // Any other hole is only used if it's the earliest in a pile of such holes.
+  may_be_used = Set.of(holes.filter(hole => piles.has([hole]) or blocks[hole].borders(ground)))
+
+  for middle in [0, 180] {
+    kinds = kinds_by_ring(rings, middle, edit rng)
+    used = holes.filter(hole => not kinds[hole].has(:outside))
+    expect ground_of([blocks[0]] + used.map(hole => blocks[hole])) == ground
+    expect used.all(hole => may_be_used.has(hole) or piles.any(pile => pile[0] == hole))
+    for pile in piles {
+      if not pile.any(hole => may_be_used.has(hole)) { expect used.has(pile[0]) }
+    }
+  }
+}
+
+fn Block.borders(self, ground: Set<Square>) -> Bool {
+  @walls.any(((a, b)) => ground.has(a) != ground.has(b))
+}
