@@ -58,8 +58,8 @@ fn untangle(given: [Edge], rounding: Grid, edit damage: Damage) -> (List<Edge>, 
 
   var untangled = edges.merge(close_cuts(given), edit damage.flattened)
   below = sweep.edges_below(untangled) else {
-    pieces = snap.fragments(untangled, rounding, edit damage.crossed)
-    untangled = edges.merge(pieces, edit damage.flattened)
+    hot = snap.hot_points(untangled, rounding, edit damage.crossed)
+    untangled = edges.merge(snap.fragments(untangled, hot, rounding), edit damage.flattened)
     sweep.edges_below(untangled) else panic("snap rounding leaves no tangles")
   }
 

@@ -10,17 +10,16 @@ import ./edges { Edge, RingId, all_on_grid }
 import ./grid { Grid, Point }
 import ./strips { Stroke }
 
-// The rings whose edges cross are added to `crossed`.
-pub fn fragments(edges: [Edge], rounding: Grid, edit crossed: Set<RingId>) -> List<Edge> {
-  claim if all_on_grid(edges, rounding) { all_on_grid(result, rounding) }
+// Bends each edge through the hot points that it passes.
+pub fn fragments(edges: [Edge], hot: [Point], rounding: Grid) -> List<Edge> {
+  claim if rounding.has_all(hot) { all_on_grid(result, rounding) }
 
-  hot = hot_points(edges, rounding, edit crossed)
   tree = BoxTree(hot.map(point => Stroke { from: point, to: point }))
   margin = rounding.step / 2
 
   var pieces = List<Edge>()
   for edge in edges {
-    invariant if all_on_grid(edges, rounding) { all_on_grid(pieces, rounding) }
+    invariant if rounding.has_all(hot) { all_on_grid(pieces, rounding) }
 
     var stops = List<Point>()
     for index in tree.search(extent => is_near(edge, extent, margin), _ => true) {
@@ -35,7 +34,7 @@ pub fn fragments(edges: [Edge], rounding: Grid, edit crossed: Set<RingId>) -> Li
 
     // So no fragment is wider than its edge.
     prove every stop in stops { edge.low.x <= stop.x <= edge.high.x }
-    prove if all_on_grid(edges, rounding) { rounding.has_all(stops) }
+    prove if rounding.has_all(hot) { rounding.has_all(stops) }
     for at in 1..stops.size {
       pieces.push(Edge(stops[at - 1], stops[at], edge.weight, edge.source))
     }
@@ -44,7 +43,8 @@ pub fn fragments(edges: [Edge], rounding: Grid, edit crossed: Set<RingId>) -> Li
   pieces
 }
 
-fn hot_points(edges: [Edge], rounding: Grid, edit crossed: Set<RingId>) -> List<Point> {
+// The rings whose edges cross are added to `crossed`.
+pub fn hot_points(edges: [Edge], rounding: Grid, edit crossed: Set<RingId>) -> List<Point> {
   claim if all_on_grid(edges, rounding) { rounding.has_all(result) }
 
   strokes = edges.map(edge => Stroke { from: edge.low, to: edge.high })

@@ -1,10 +1,12 @@
 import ./edges { Source }
 import ./samples { Corner, at, is_tangled, loose_edges, merged }
 
-fn snapped(ends: [(Corner, Corner)]) -> List<Edge> {
+fn bent(given: [Edge]) -> List<Edge> {
   var crossed = Set<RingId>()
-  merged(fragments(loose_edges(ends), Grid(0), edit crossed))
+  fragments(given, hot_points(given, Grid(0), edit crossed), Grid(0))
 }
+
+fn snapped(ends: [(Corner, Corner)]) -> List<Edge> { merged(bent(loose_edges(ends))) }
 
 test "edges that cross are bent through the nearest point of the grid" {
   expect snapped([((0, 0), (3, 1)), ((0, 1), (3, 0))])
@@ -14,9 +16,7 @@ test "edges that cross are bent through the nearest point of the grid" {
 test "each fragment keeps its edge's source" {
   (first, second) = (Source { ring: 0, leg: 4 }, Source { ring: 1, leg: 2 })
   given = [Edge(at(0, 0), at(3, 1), source: first), Edge(at(0, 1), at(3, 0), source: second)]
-  var crossed = Set<RingId>()
-  expect fragments(given, Grid(0), edit crossed).filter_map(edge => edge.source)
-    == [first, first, second, second]
+  expect bent(given).filter_map(edge => edge.source) == [first, first, second, second]
 }
 
 test "a cell has only its southwest corner" {
