@@ -21,6 +21,7 @@ None.
 13. A box covers just the ground between its sides, to within the rounding.
 14. Boxes that share a side are written with no gap or overlap between them.
 15. Whether a box's sides are the same meridian doesn't depend on the precision.
+16. Deleting every hole that's reported as `:outside` leaves the same ground, to within the rounding.
 
 ## Other rules
 - A route round the world is written. Only an area's outline or hole can encircle a pole.
@@ -59,6 +60,8 @@ None.
 - A written edge that two rings share counts as the earlier one's, so only the other is reported.
 - A hole that only crosses another ring at corners or along the date line is `:flattened`, and not
   `:crossed`. One whose overlap with the area is too thin to write may be `:outside`.
+- A hole is used if one of its edges is written, or if it has ground to itself. Where only other holes
+  take some ground, the earliest that covers it is used too, and is reported for what happened to it.
 - A band around the world whose ends are written meeting on the date line is `:pinched` if they were
   apart as given, even if they meet along a line, and otherwise isn't reported. If they meet along a
   line anywhere else, they're joined, and it's `:flattened`.

@@ -106,7 +106,7 @@ Each `Collapse` has a `place` (the feature, its part and perhaps a hole, counted
 | `:vanished` | A route, area or hole has no length or area, and was left out. If nothing remains of a feature, its geometry is null. |
 | `:flattened` | Part of a ring was left out, such as a spike with no width, or the wall between a hole and the outside. |
 | `:crossed` | A ring crossed itself or another, as given or once rounded, and was redrawn so as not to. |
-| `:outside` | A hole is outside its outline or within other holes, and was left out. |
+| `:outside` | A hole is outside its outline or within other holes, and was left out. Deleting all such holes leaves the same ground, to within the rounding. |
 | `:pinched` | A neck, a bay's mouth or the wall beside a hole closed to a point. The ring is written touching itself, or another ring of its area, where they were apart as given. |
 
 Where two rings touch, only the later one is pinched. The outline comes first, and then the holes in
@@ -184,7 +184,8 @@ report and keeps its rounded corners. For an area that's cut, that last check is
 If rounding stretches such a span, the point that it gets is checked to be on the segment.
 
 For areas made of whole squares, on the date line and off it, counting the squares says which rings
-have to be reported as vanished, flattened or outside, and which mustn't be.
+have to be reported as vanished, flattened or outside, and which mustn't be. Where holes overlap, those
+that are outside have to be ones that can all be deleted together.
 
 Random areas whose corners are on or beside their other edges are written at 0 places, on the date
 line and off it. A pinch has to be a touch in the text, and if nothing touched as given, a touch in

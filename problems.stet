@@ -65,7 +65,7 @@ pub type CollapseKind =
   | crossed
 
   // The hole was left out, as it takes no ground of its own. It's outside the outline, or within
-  // other holes.
+  // other holes. All such holes can be deleted together.
   | outside
 
   // The ring is written touching itself or an earlier ring, at a point where they were apart as

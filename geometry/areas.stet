@@ -4,6 +4,7 @@ import ../problems { Collapse, CollapseKind, Place, Refusal }
 import ./dateline { Path }
 import ./edges { Edge, RingId, Source }
 import ./grid { Grid, Latitude }
+import ./overlay { Overlay }
 import ./pinches { Fate }
 import ./polygons { Polygon }
 import ./regions { Damage }
@@ -108,7 +109,7 @@ fn enclosed_by(path: Path, ring: RingId, rounding: Grid, edit damage: Damage) ->
   regions.boundary(given, winding => winding != 0, rounding, edit damage)
 }
 
-// The holes that have no edge on the boundary, and take no ground that the others would leave.
+// The holes that can all be left out without changing the ground.
 fn holes_outside(enclosed: [List<Edge>], boundary: [Edge], rounding: Grid) -> Set<RingId> {
   written = Set.of(boundary.filter_map(edge => edge.ring()))
   var outside = Set<RingId>()
@@ -118,16 +119,14 @@ fn holes_outside(enclosed: [List<Edge>], boundary: [Edge], rounding: Grid) -> Se
 
   if outside.is_empty() { return outside }
 
-  // Such a hole may still cover a whole piece. With these weights, the winding number is a hole's
-  // own id just where the ground is within the outline and that one hole.
-  var weighted = List<Edge>()
-  for ring, own in enclosed {
-    weight = if ring == 0 { -enclosed.size } else { edges.plus(enclosed.size, ring) }
-    weighted.append(own.map(edge => edge.with_weight(edge.weight.sign() * weight)))
+  // A hole with no edge on the boundary may still cover a whole piece, and is used if it has any
+  // ground to itself. Ground that's left to several such holes then goes to the earliest.
+  laid = Overlay(enclosed, rounding)
+  for pile in laid.piles(outside) {
+    if pile.size == 1 { outside.swap_remove(pile.first) }
   }
 
-  windings = regions.windings(weighted, rounding)
-  outside.retain(ring => not windings.has(ring))
+  for pile in laid.piles(outside) { outside.swap_remove(pile.first) }
   outside
 }
 

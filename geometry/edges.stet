@@ -48,6 +48,8 @@ pub fn Edge.ring(self) -> RingId? { @source?.ring }
 
 pub fn Edge.with_weight(self, weight: Weight) -> Edge { Edge { ..self, weight } }
 
+pub fn Edge.with_source(self, source: Source) -> Edge { Edge { ..self, source } }
+
 pub fn Edge.is_on_date_line(self) -> Bool { @low.x == half_turn or @high.x == -half_turn }
 
 // Positive if the point is to the left of the line from `from` to `to`, and 0 if it's on it.
@@ -71,6 +73,8 @@ fn is_before(a: Edge, b: Edge) -> Bool {
   turn = a.side_of(b.high)
   if turn != 0 { turn > 0 } else { a.high < b.high }
 }
+
+pub fn sort(edit edges: List<Edge>) { edges.sort_with(is_before) }
 
 // Puts edges in sweep order, adds up those that coincide, and drops those that cancel out. A
 // sum counts as an edge of the earliest ring that runs its way, and any other edge's ring is added

@@ -44,13 +44,6 @@ pub fn boundary(
   kept
 }
 
-// Each winding number other than 0 that some ground has, and perhaps 0 too.
-pub fn windings(given: [Edge], rounding: Grid) -> Set<Weight> {
-  var damage = Damage {}
-  (_, winding_above) = untangle(given, rounding, edit damage)
-  Set.of(winding_above)
-}
-
 // Returns edges that meet only at their ends, in sweep order, and the winding number above each.
 fn untangle(given: [Edge], rounding: Grid, edit damage: Damage) -> (List<Edge>, List<Weight>) {
   claim result.0.size == result.1.size
@@ -60,7 +53,7 @@ fn untangle(given: [Edge], rounding: Grid, edit damage: Damage) -> (List<Edge>, 
   below = sweep.edges_below(untangled) else {
     hot = snap.hot_points(untangled, rounding, edit damage.crossed)
     untangled = edges.merge(snap.fragments(untangled, hot, rounding), edit damage.flattened)
-    sweep.edges_below(untangled) else panic("snap rounding leaves no tangles")
+    snap.edges_below(untangled)
   }
 
   var winding_above = List<Weight>()
@@ -82,7 +75,7 @@ fn Flow.add(edit self, other: Flow) {
 
 // Joins up the loose ends on each side of the map. Edges that were given along the date line may be
 // on either side, so they're replaced too, and only their ends are kept.
-fn close_cuts(given: [Edge]) -> List<Edge> {
+pub fn close_cuts(given: [Edge]) -> List<Edge> {
   claim every rounding: Grid {
     if all_on_grid(given, rounding) { all_on_grid(result, rounding) }
   }

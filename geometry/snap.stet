@@ -9,6 +9,7 @@ import ./box_tree { BoxTree }
 import ./edges { Edge, RingId, all_on_grid }
 import ./grid { Grid, Point }
 import ./strips { Stroke }
+import ./sweep
 
 // Bends each edge through the hot points that it passes.
 pub fn fragments(edges: [Edge], hot: [Point], rounding: Grid) -> List<Edge> {
@@ -41,6 +42,13 @@ pub fn fragments(edges: [Edge], hot: [Point], rounding: Grid) -> List<Edge> {
   }
 
   pieces
+}
+
+// As `sweep.edges_below`, for fragments that are in sweep order and don't coincide.
+pub fn edges_below(pieces: [Edge]) -> List<Size?> {
+  claim result.size == pieces.size and every index, under in result { (under else -1) < index }
+
+  sweep.edges_below(pieces) else panic("snap rounding leaves no tangles")
 }
 
 // The rings whose edges cross are added to `crossed`.

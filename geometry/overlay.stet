@@ -1,0 +1,104 @@
+// Lays an area's rings over one another, to find which holes cover each part of the outline. A
+// winding number could only count them.
+
+import sorted { SortedSet }
+import ./edges { Edge, RingId, Source }
+import ./grid { Grid }
+import ./regions
+import ./snap
+import ./sweep
+
+// The rings divide the map into faces. This is a walk that starts outside them all, and comes to
+// each face.
+pub type Overlay { walk: List<Event> }
+
+type Event = crosses(RingId) | arrives
+
+// `enclosed` has each ring's own boundary.
+pub fn Overlay.new(enclosed: [List<Edge>], rounding: Grid) -> Overlay {
+  var given = List<Edge>()
+  for ring, own in enclosed {
+    given.append(own.map(edge => edge.with_source(Source { ring, leg: 0 })))
+  }
+
+  // Edges don't cancel out here, since each ring has to be kept track of.
+  var laid = laid_out(given)
+  below = sweep.edges_below(distinct(laid)) else {
+    var crossed = Set<RingId>()
+    cuts = regions.close_cuts(given).filter(edge => edge.is_on_date_line())
+    hot = snap.hot_points(distinct(laid) + cuts, rounding, edit crossed)
+    laid = laid_out(snap.fragments(laid, hot, rounding))
+    snap.edges_below(distinct(laid))
+  }
+
+  groups = coinciding(laid)
+  var walk = List<Event>()
+  for index in tour(below) {
+    for ring in groups[index].filter_map(edge => edge.ring()) { walk.push(:crosses(ring)) }
+    walk.push(:arrives)
+  }
+
+  Overlay { walk }
+}
+
+// The edges in sweep order. Those on the date line are left out, as no face is beyond them.
+fn laid_out(given: [Edge]) -> List<Edge> {
+  var laid = given.filter(edge => not edge.is_on_date_line())
+  edges.sort(edit laid)
+  laid
+}
+
+fn coinciding(laid: [Edge]) -> List<[Edge]> { laid.chunks_by(edge => (edge.low, edge.high)) }
+
+fn distinct(laid: [Edge]) -> List<Edge> { coinciding(laid).map(group => group[0]) }
+
+// The order in which to cross the edges, given the one below each. The walk goes up over an edge,
+// then over each that has it below, and then back down.
+fn tour(below: [Size?]) -> List<Size> {
+  proved require every index, under in below { (under else -1) < index }
+  claim result.all(index => index < below.size)
+
+  var above = List<List<Size>>.filled(below.size, []), pending = List<Size>()
+  for index, under in below {
+    invariant above.size == below.size and pending.all(edge => edge < below.size)
+    invariant every own in above { own.all(edge => edge < below.size) }
+
+    if under is some(other) { above[other].push(index) } else { pending.push(index) }
+  }
+
+  var order = List<Size>(), is_crossed = List.filled(below.size, false)
+  for _ in 0..2 * below.size {
+    invariant pending.all(edge => edge < below.size) and order.all(edge => edge < below.size)
+
+    index = pending.pop() else break
+    order.push(index)
+    if not replace(edit is_crossed[index], true) {
+      pending.push(index)
+      pending.extend(above[index])
+    }
+  }
+
+  order
+}
+
+// The holes over one face of the outline: how many there are, and which comes first.
+pub data Pile { size: Size, first: RingId }
+
+// Holes come in order, except that those in `spare` come after all of the others.
+pub fn Overlay.piles(self, spare: Set<RingId>) -> List<Pile> {
+  var piles = List<Pile>(), is_in_outline = false, holes = SortedSet<(Bool, RingId)>()
+  for event in @walk {
+    match event {
+      :crosses(0) => is_in_outline = not is_in_outline
+      :crosses(ring) => {
+        key = (spare.has(ring), ring)
+        if not holes.remove(key) { _ = holes.add(key) }
+      }
+      :arrives => if is_in_outline and holes.first() is some((_, first)) {
+        piles.push(Pile { size: holes.size(), first })
+      }
+    }
+  }
+
+  piles
+}
