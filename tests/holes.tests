@@ -57,6 +57,33 @@ test "a hole that rounds to nothing is reported" {
   expect kinds(feature, 0) == "hole 1 vanished"
 }
 
+const tangle = "5 10, 4 8, 6 8"
+
+fn ten_wide(holes: [Str]) -> Feature { area(path("0 0, 10 0, 10 10, 0 10"), holes.map(path)) }
+
+test "so is one that closes up as its edges are bent, wherever it lies" {
+  thin = each("1 1, 9 1.01, 5 1.01", "21 1, 29 1.01, 25 1.01")
+  expect drawn(ten_wide([thin, tangle]), 2) == drawn(ten_wide([tangle]), 2)
+  expect kinds(ten_wide([thin, tangle]), 2) == "hole 0 vanished"
+  expect kinds(ten_wide([thin, thin, tangle]), 2) == "hole 0 vanished, hole 1 vanished"
+}
+
+test "a hole that doesn't close up is still outside, even if it's thin" {
+  expect kinds(ten_wide(["20 20, 21 20, 21 21, 20 21", tangle]), 2) == "hole 0 outside"
+  expect kinds(ten_wide(["21 1, 29 1.01, 25 1.01"]), 2) == "hole 0 outside"
+}
+
+test "a hole that closes up against another takes nothing from it" {
+  (thin, wide) = ("2 1, 6 1.01, 9 1.02", "1 1, 9 1.02, 5 4")
+  expect kinds(ten_wide([thin, wide, tangle]), 2) == "hole 0 vanished"
+  expect kinds(ten_wide([wide, thin, tangle]), 2) == "hole 1 vanished"
+}
+
+test "thin holes that share an edge can close up together" {
+  pair = ["1 1, 9 1.01, 8 1.01", "1 1, 9 1.01, 2 1"]
+  expect kinds(ten_wide([pair[0], pair[1], tangle]), 2) == "hole 0 vanished, hole 1 vanished"
+}
+
 test "a hole that isn't in the area is reported, and isn't drawn as ground" {
   feature = square(["1 1, 8 1, 1 8", each("20 0, 24 0, 20 4", "2 2, 2 3, 3 2")])
   expect drawn(feature) == drawn(square(["1 1, 8 1, 1 8"]))
