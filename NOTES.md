@@ -57,7 +57,9 @@ None.
   turns away, such as -169.9 and 190.1, if the longitudes then agree to 13 places.
 - A ring starts at its westernmost point, or the southernmost of those. An area's pieces and holes
   are in the same order.
-- A written edge that two rings share counts as the earlier one's, so only the other is reported.
+- A written edge that two rings share counts as the earlier one's, so only the other is reported. But
+  a hole that vanishes as it's bent comes after all of the others. A ring that it crossed is still
+  `:crossed`, and one whose edge it cancelled before any bending is still `:flattened`.
 - A hole that only crosses another ring at corners or along the date line is `:flattened`, and not
   `:crossed`. One whose overlap with the area is too thin to write may be `:outside`.
 - A hole is used if one of its edges is written, or if it has ground to itself. Where only other holes

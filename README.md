@@ -103,7 +103,7 @@ Each `Collapse` has a `place` (the feature, its part and perhaps a hole, counted
 | Kind | What happened |
 |-|-|
 | `:merged_points(n)` | n positions rounded to the same point as the one before, and were left out. |
-| `:vanished` | A route, area or hole has no length or area, and was left out. If nothing remains of a feature, its geometry is null. |
+| `:vanished` | A route, area or hole has no length or area, and was left out. That includes a hole that closes up as its edges are bent, wherever it lies. If nothing remains of a feature, its geometry is null. |
 | `:flattened` | Part of a ring was left out, such as a spike with no width, or the wall between a hole and the outside. |
 | `:crossed` | A ring crossed itself or another, as given or once rounded, and was redrawn so as not to. |
 | `:outside` | A hole is outside its outline or within other holes, and was left out. Deleting all such holes leaves the same ground, to within the rounding. |
@@ -185,7 +185,8 @@ If rounding stretches such a span, the point that it gets is checked to be on th
 
 For areas made of whole squares, on the date line and off it, counting the squares says which rings
 have to be reported as vanished, flattened or outside, and which mustn't be. Where holes overlap, those
-that are outside have to be ones that can all be deleted together.
+that are outside have to be ones that can all be deleted together. Random thin holes have to be
+reported as vanished just if they close up, whether they're on the ground, in a hole or outside.
 
 Random areas whose corners are on or beside their other edges are written at 0 places, on the date
 line and off it. A pinch has to be a touch in the text, and if nothing touched as given, a touch in

@@ -3,11 +3,12 @@
 import ../problems { Collapse, CollapseKind, Place, Refusal }
 import ./dateline { Path }
 import ./edges { Edge, RingId, Source }
-import ./grid { Grid, Latitude }
+import ./grid { Grid, Latitude, Point }
 import ./overlay { Overlay }
 import ./pinches { Fate }
 import ./polygons { Polygon }
-import ./regions { Damage }
+import ./regions { Damage, Region }
+import ./snap
 
 // The first ring is the outline, and the rest are holes.
 pub fn draw(
@@ -33,14 +34,14 @@ pub fn draw(
   var damage = Damage {}
   enclosed =
     List.filled_by(rings.size, ring => enclosed_by(rings[ring], ring, rounding, edit damage))
-  boundary = subtract(enclosed[0], enclosed[1..], rounding, edit damage)
+  (boundary, vanished) = take_holes(enclosed, rounding, edit damage)
   drawn = polygons.assemble(boundary)
   if drawn.is_empty() {
     report.push(Collapse { place, kind: :vanished })
     return drawn
   }
 
-  for ring, kinds in kinds_by_ring(rings, enclosed, boundary, damage, rounding) {
+  for ring, kinds in kinds_by_ring(rings, enclosed, boundary, vanished, damage, rounding) {
     for kind in kinds { report.push(Collapse { place: place.of_ring(ring), kind }) }
   }
 
@@ -52,17 +53,18 @@ fn kinds_by_ring(
   rings: [Path],
   enclosed: [List<Edge>],
   boundary: [Edge],
+  vanished: Set<RingId>,
   damage: Damage,
   rounding: Grid,
 ) -> List<List<CollapseKind>> {
   require enclosed.size == rings.size
 
   runs = date_line_runs(boundary)
-  outside = holes_outside(enclosed, boundary, rounding)
+  outside = holes_outside(enclosed, boundary, vanished, rounding)
   var kinds = List<List<CollapseKind>>()
   for ring, path in rings {
     kinds.push(
-      if enclosed[ring].is_empty() {
+      if vanished.has(ring) {
         [:vanished]
       } else if outside.has(ring) {
         [:outside]
@@ -80,22 +82,46 @@ fn kinds_by_ring(
   kinds
 }
 
-// Everything has been cut by now, so a hole that crosses the date line becomes a notch in each
-// piece.
-fn subtract(
-  outline: [Edge],
-  holes: [List<Edge>],
+// Returns the area's boundary, and the holes that have nothing left.
+fn take_holes(
+  enclosed: [List<Edge>],
   rounding: Grid,
   edit damage: Damage,
-) -> List<Edge> {
-  claim if edges.all_on_grid(outline, rounding)
-      and every hole in holes { edges.all_on_grid(hole, rounding) } {
-    edges.all_on_grid(result, rounding)
+) -> (List<Edge>, Set<RingId>) {
+  require enclosed.size > 0
+  claim if every own in enclosed { edges.all_on_grid(own, rounding) } {
+    edges.all_on_grid(result.0, rounding)
   }
 
-  if holes.is_empty() { return copy outline }
+  before = copy damage
+  ground = subtract(enclosed[0], enclosed[1..], rounding, edit damage)
+  vanished = holes_vanished(enclosed, damage.flattened, ground.hot, rounding)
+  if not ground.boundary.any(edge => edge.ring() is some(ring) and vanished.has(ring)) {
+    return (ground.boundary, vanished)
+  }
+
+  // A hole has closed up onto a later one's edge, and taken it over by being the earlier. So the
+  // same edges are subtracted again, with those of such holes numbered after all of the rings.
+  damage = before
+  last = Source { ring: enclosed.size, leg: 0 }
+  holes = enclosed[1..].map(own => own.map(edge => {
+    if edge.ring() is some(ring) and vanished.has(ring) { edge.with_source(last) } else { edge }
+  }))
+
+  (subtract(enclosed[0], holes, rounding, edit damage).boundary, vanished)
+}
+
+// Everything has been cut by now, so a hole that crosses the date line becomes a notch in each
+// piece.
+fn subtract(outline: [Edge], holes: [List<Edge>], rounding: Grid, edit damage: Damage) -> Region {
+  claim if edges.all_on_grid(outline, rounding)
+      and every hole in holes { edges.all_on_grid(hole, rounding) } {
+    edges.all_on_grid(result.boundary, rounding)
+  }
+
+  if holes.is_empty() { return Region { boundary: copy outline } }
   reversed = holes.flat_map(hole => hole.map(edge => edge.with_weight(-edge.weight)))
-  regions.boundary(outline + reversed, winding => winding > 0, rounding, edit damage)
+  regions.find(outline + reversed, winding => winding > 0, rounding, edit damage)
 }
 
 // The boundary of everything that a ring goes around, in either direction.
@@ -106,15 +132,51 @@ fn enclosed_by(path: Path, ring: RingId, rounding: Grid, edit damage: Damage) ->
     Edge(segment.from, segment.to, source: Source { ring, leg: segment.leg })
   })
 
-  regions.boundary(given, winding => winding != 0, rounding, edit damage)
+  regions.find(given, winding => winding != 0, rounding, edit damage).boundary
+}
+
+// The holes that enclose nothing, or whose edges all cancel out once they're bent through the hot
+// points. Only one that was flattened can have closed up.
+fn holes_vanished(
+  enclosed: [List<Edge>],
+  flattened: Set<RingId>,
+  hot: [Point],
+  rounding: Grid,
+) -> Set<RingId> {
+  var vanished = Set<RingId>(), suspects = List<Edge>()
+  for ring in 1..enclosed.size {
+    if enclosed[ring].is_empty() {
+      vanished.add(ring)
+    } else if not hot.is_empty() and flattened.has(ring) {
+      suspects.append(enclosed[ring].map(edge => edge.with_source(Source { ring, leg: 0 })))
+    }
+  }
+
+  if suspects.is_empty() { return vanished }
+
+  // A corner isn't hot if its edges cancelled out against another ring's before they were bent.
+  corners = Set.of(hot + suspects.map(edge => edge.low) + suspects.map(edge => edge.high))
+  var merged = Set<RingId>()
+  for bent in snap.fragments(suspects, corners.keys(), rounding).chunks_by(edge => edge.ring()) {
+    if bent[0].ring() is some(ring) and edges.merge(copy bent, edit merged).is_empty() {
+      vanished.add(ring)
+    }
+  }
+
+  vanished
 }
 
 // The holes that can all be left out without changing the ground.
-fn holes_outside(enclosed: [List<Edge>], boundary: [Edge], rounding: Grid) -> Set<RingId> {
+fn holes_outside(
+  enclosed: [List<Edge>],
+  boundary: [Edge],
+  vanished: Set<RingId>,
+  rounding: Grid,
+) -> Set<RingId> {
   written = Set.of(boundary.filter_map(edge => edge.ring()))
   var outside = Set<RingId>()
   for ring in 1..enclosed.size {
-    if not enclosed[ring].is_empty() and not written.has(ring) { outside.add(ring) }
+    if not vanished.has(ring) and not written.has(ring) { outside.add(ring) }
   }
 
   if outside.is_empty() { return outside }

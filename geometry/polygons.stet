@@ -81,7 +81,7 @@ pub fn rectangle(extent: Extent) -> Polygon {
   Polygon { outline: Ring { points }, holes: [] }
 }
 
-// The boundary is one that `regions.boundary` returned. Polygons and holes are in order of their
+// The boundary is one that `regions.find` returned. Polygons and holes are in order of their
 // westernmost points.
 pub fn assemble(boundary: [Edge]) -> List<Polygon> {
   claim every rounding: Grid {

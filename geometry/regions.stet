@@ -8,18 +8,25 @@ import ./sweep
 // The rings that couldn't be kept as they were.
 pub data Damage { crossed: Set<RingId> = Set(), flattened: Set<RingId> = Set() }
 
-// Returns the boundary of the ground whose winding number passes `is_inside`, in sweep order. Its
-// edges meet only at their ends, and have a weight of 1 if the inside is above them, or else -1.
-// No ring may encircle a pole.
-pub fn boundary(
+pub data Region {
+  // In sweep order. The edges meet only at their ends, and have a weight of 1 if the inside is
+  // above them, or else -1.
+  boundary: List<Edge>,
+
+  // The points that edges were bent through. There are none unless they were tangled.
+  hot: List<Point> = [],
+}
+
+// The ground whose winding number passes `is_inside`. No ring may encircle a pole.
+pub fn find(
   given: [Edge],
   is_inside: fn(Int) -> Bool,
   rounding: Grid,
   edit damage: Damage,
-) -> List<Edge> {
-  claim if all_on_grid(given, rounding) { all_on_grid(result, rounding) }
+) -> Region {
+  claim if all_on_grid(given, rounding) { all_on_grid(result.boundary, rounding) }
 
-  (untangled, winding_above) = untangle(given, rounding, edit damage)
+  (untangled, winding_above, hot) = untangle(given, rounding, edit damage)
 
   var kept = List<Edge>(), turned = Set<RingId>(), has_unturned = false
   for index, edge in untangled {
@@ -41,15 +48,20 @@ pub fn boundary(
   // A ring that crosses itself at a corner or at a cut has no tangle, but only part of it is
   // turned.
   if has_unturned { damage.crossed.add_all(turned) }
-  kept
+  Region { boundary: kept, hot }
 }
 
-// Returns edges that meet only at their ends, in sweep order, and the winding number above each.
-fn untangle(given: [Edge], rounding: Grid, edit damage: Damage) -> (List<Edge>, List<Weight>) {
+// Returns edges that meet only at their ends, in sweep order, the winding number above each, and
+// any hot points.
+fn untangle(
+  given: [Edge],
+  rounding: Grid,
+  edit damage: Damage,
+) -> (List<Edge>, List<Weight>, List<Point>) {
   claim result.0.size == result.1.size
   claim if all_on_grid(given, rounding) { all_on_grid(result.0, rounding) }
 
-  var untangled = edges.merge(close_cuts(given), edit damage.flattened)
+  var untangled = edges.merge(close_cuts(given), edit damage.flattened), hot = List<Point>()
   below = sweep.edges_below(untangled) else {
     hot = snap.hot_points(untangled, rounding, edit damage.crossed)
     untangled = edges.merge(snap.fragments(untangled, hot, rounding), edit damage.flattened)
@@ -62,7 +74,7 @@ fn untangle(given: [Edge], rounding: Grid, edit damage: Damage) -> (List<Edge>, 
     winding_above.push(plus(under, edge.weight))
   }
 
-  (untangled, winding_above)
+  (untangled, winding_above, hot)
 }
 
 // How much of the boundary runs north along each side of the map.

@@ -1,7 +1,7 @@
 import ./samples { at, merged, ring }
 
 fn enclosed(given: [Edge], edit damage: Damage) -> List<Edge> {
-  boundary(given, winding => winding != 0, Grid(0), edit damage)
+  find(given, winding => winding != 0, Grid(0), edit damage).boundary
 }
 
 fn shape(given: [Edge]) -> List<(Point, Point, Int)> {

@@ -158,7 +158,7 @@ test "a gap that a bent edge closes along the date line is a pinch" {
   outline = "176 -3.5, 179.75 -6, 185.5 -5.75, 185.5 6, 179.75 -6, 179.75 5.5"
   expect lost(outline) == ""
   expect lost(outline, ["180.25 -5.25, 179.75 -6, 185.5 -0.5, 180 -5.75, 181.25 -4"])
-    == "pinched, hole 0 outside"
+    == "pinched, hole 0 vanished"
 }
 
 test "a corner that touched one edge is pinched if it's written on another" {
