@@ -1,0 +1,61 @@
+// Bands round the world, whose ends are written on the two sides of the map.
+
+import mapwriter { Feature, area }
+import ./helpers { drawn, kinds, path }
+
+const fiji = "177 -21, -178 -21, -178 -12, 177 -12"
+
+fn world(holes: [Str], west: Str = "-180", east: Str = "180") -> Feature {
+  area(path("{west} -90, 0 -90, {east} -90, {east} 90, 0 90, {west} 90"), holes.map(path))
+}
+
+test "a hole across a band's ends is no loss to it" {
+  expect drawn(world([fiji]))
+    == "Polygon [[[-180,-90],[0,-90],[180,-90],[180,-21],[177,-21],[177,-12],[180,-12],[180,90],"
+      + "[0,90],[-180,90],[-180,-12],[-178,-12],[-178,-21],[-180,-21],[-180,-90]]]"
+
+  precision = each(0, 6, 12)
+  expect kinds(world([fiji]), precision) == ""
+
+  band = path("-180 -10, -60 -10, 60 -10, 180 -10, 180 10, 60 10, -60 10, -180 10")
+  expect kinds(area(band, [path("178 0, 181 -2, 183 0, 179 2")]), precision) == ""
+}
+
+test "nor is it if they overlap by the error in floats" {
+  hole = each(fiji, "177 0, 180 -2, 183 0, 180 2")
+  expect kinds(world([hole], west: "-180.00000000000003", east: "180.00000000000003")) == ""
+}
+
+test "a hole that's a band loses nothing at its own ends either" {
+  expect kinds(world(["-180 -10, 0 -10, 180 -10, 180 10, 0 10, -180 10"])) == ""
+}
+
+test "a band whose ends were apart is still reported" {
+  expect kinds(world([fiji], east: each("179.9", "179.99999999999997")), 0) == "flattened"
+}
+
+test "so is an edge along the date line that meets no other" {
+  expect kinds(area(path("170 0, 180 0, 180 10, 170 10"), [path("175 2, 185 2, 185 4, 175 4")]))
+    == "flattened, hole 0 flattened"
+
+  // The east end is the longer, and the hole is across the part that's only its.
+  uneven = path("-180 0, 0 0, 180 0, 180 9, 0 9, -180 4")
+  expect kinds(area(uneven, [path("178 1, 182 1, 182 3, 178 3")])) == ""
+  expect kinds(area(uneven, [path("178 6, 182 6, 182 8, 178 8")])) == "flattened, hole 0 flattened"
+}
+
+test "a hole isn't pinched against the part of a band's ends that it takes away" {
+  hole = each(
+    "177 0, 183 0, 183 6, 177 6, 179.9 3",
+    "177 0, 183 0, 183 6, 179.9 6, 179.9 4, 179.9 2, 177 2",
+    "179.9 0, 183 0, 183 6, 179.9 6, 179.9 3",
+  )
+
+  expect kinds(world([hole]), each(0, 1)) == ""
+}
+
+test "but it is against the rest" {
+  expect kinds(world([fiji, "178 4, 179.9 5, 178 6"]), 0) == "hole 1 pinched"
+  expect kinds(world(["170 0, 183 0, 183 2, 175 2, 179.9 6, 170 6"]), 0) == "hole 0 pinched"
+  expect kinds(world(["175 0, 179.9 0, 179.9 6, 175 6"]), 0) == "hole 0 pinched"
+}
