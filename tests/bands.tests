@@ -1,7 +1,9 @@
 // Bands round the world, whose ends are written on the two sides of the map.
 
-import mapwriter { Feature, area }
-import ./helpers { drawn, kinds, path }
+import mapwriter { Feature, area, at }
+import random { Rng }
+import ./helpers { drawn, kinds, path, report }
+import ./scribbles { batch }
 
 const fiji = "177 -21, -178 -21, -178 -12, 177 -12"
 
@@ -55,7 +57,38 @@ test "a hole isn't pinched against the part of a band's ends that it takes away"
 }
 
 test "but it is against the rest" {
+  expect kinds(area(path("-180 0, 0 0, 170 0, 179.9 5, 175 0, 180 0, 180 9, 0 9, -180 9")), 0)
+    == "pinched"
+
   expect kinds(world([fiji, "178 4, 179.9 5, 178 6"]), 0) == "hole 1 pinched"
   expect kinds(world(["170 0, 183 0, 183 2, 175 2, 179.9 6, 170 6"]), 0) == "hole 0 pinched"
   expect kinds(world(["175 0, 179.9 0, 179.9 6, 175 6"]), 0) == "hole 0 pinched"
+}
+
+test "holes across a band's ends are reported as they are across a cut" (seed: u32) {
+  for rng in take batch(seed) { check_against_cut(rng) }
+}
+
+fn check_against_cut(take rng: Rng) {
+  // Their corners are quarters of a degree, and are often on or beside the date line.
+  holes = List.filled_by(1 + rng.below(2), _ => List.filled_by(3 + rng.below(3), _ => {
+    reach = if rng.chance(0.4) { 2 } else { 20 }
+    at(180.0 + F64(rng.below(2 * reach + 1) - reach) / 4.0, F64(rng.below(41) - 20) / 4.0)
+  }))
+
+  // The band may start anywhere, run either way, and be given whole turns away.
+  corners = path("-180 -9, -60 -9, 60 -9, 180 -9, 180 7, 180 9, 60 9, -60 9, -180 9, -180 -8")
+  (start, turns) = (rng.below(corners.size), 360.0 * F64(rng.below(3) - 1))
+  var band = (corners[start..] + corners[..start]).map(p => at(p.longitude + turns, p.latitude))
+  if rng.chance(0.5) { band.reverse() }
+
+  cut = area(path("170 -9, 190 -9, 190 9, 170 9"), holes)
+  expect report(area(band, holes), 6) == report(cut, 6)
+
+  // The one difference is that rounding can pinch a hole against the band's ends.
+  (around, across) = (report(area(band, holes), 0), report(cut, 0))
+  expect across.all(entry => around.has(entry))
+  expect around.all(
+    entry => across.has(entry) or (entry.kind == :pinched and entry.place.hole is not none)
+  )
 }
