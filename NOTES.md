@@ -67,6 +67,9 @@ None.
 - A band around the world whose ends are written meeting on the date line is `:pinched` if they were
   apart as given, even if they meet along a line, and otherwise isn't reported. If they meet along a
   line anywhere else, they're joined, and it's `:flattened`.
+- A band's ends meet as given where both are on the date line, or at most 4e-13 past it. A hole across
+  them there is no loss to the band, even if the band is itself a hole. A hole can be pinched against
+  them, but not where it takes the ground on the other side.
 - The parts of `areas` aren't merged or checked against each other.
 - A bounding box reaches across the date line, with west greater than east, whenever that makes it
   narrower, even if none of its shapes crosses.

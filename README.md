@@ -113,6 +113,9 @@ Where two rings touch, only the later one is pinched. The outline comes first, a
 order. A ring gets one `:pinched` at most, after any `:merged_points`, and none if it has any other
 kind of entry. Routes aren't pinched.
 
+If the ends of a band round the world meet on the date line as given, a hole across them is no loss
+to it. So a mask of the world with a hole round Fiji has an empty report.
+
 ## What's proved
 
 These hold for curved features as well as straight ones. mapwriter_spec.stet has the terms of the
@@ -192,6 +195,9 @@ Random areas whose corners are on or beside their other edges are written at 0 p
 line and off it. A pinch has to be a touch in the text, and if nothing touched as given, a touch in
 the text has to be reported. Where no edge was bent, a walk along each ring says which are pinched.
 Which ring is pinched by a bent edge, and judging to 13 places, are tested by examples.
+
+Random holes across the ends of a band have to be reported as they are across a cut, apart from a
+pinch against those ends.
 
 Random collections of points, routes and areas with several parts are checked for their pieces, the
 places in their reports and refusals, and the narrowest bounding boxes.

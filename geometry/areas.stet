@@ -3,11 +3,12 @@
 import ../problems { Collapse, CollapseKind, Place, Refusal }
 import ./dateline { Path }
 import ./edges { Edge, RingId, Source }
-import ./grid { Grid, Latitude, Point }
+import ./grid { Grid, Point }
 import ./overlay { Overlay }
 import ./pinches { Fate }
 import ./polygons { Polygon }
 import ./regions { Damage, Region }
+import ./seams { Stretches }
 import ./snap
 
 // The first ring is the outline, and the rest are holes.
@@ -57,9 +58,9 @@ fn kinds_by_ring(
   damage: Damage,
   rounding: Grid,
 ) -> List<List<CollapseKind>> {
-  require enclosed.size == rings.size
+  require rings.size > 0 and enclosed.size == rings.size
 
-  runs = date_line_runs(boundary)
+  runs = seams.along(boundary)
   outside = holes_outside(enclosed, boundary, vanished, rounding)
   var kinds = List<List<CollapseKind>>()
   for ring, path in rings {
@@ -193,7 +194,7 @@ fn holes_outside(
 }
 
 // What happened to a ring that was written.
-fn changes(path: Path, ring: RingId, damage: Damage, runs: [Run]) -> List<CollapseKind> {
+fn changes(path: Path, ring: RingId, damage: Damage, runs: Stretches) -> List<CollapseKind> {
   var kinds = List<CollapseKind>()
   if path.merged > 0 { kinds.push(:merged_points(path.merged)) }
   if damage.crossed.has(ring) { kinds.push(:crossed) }
@@ -206,30 +207,11 @@ fn fate(kinds: [CollapseKind]) -> Fate {
   if kinds.any(kind => kind is :crossed | :flattened) { :redrawn } else { :whole }
 }
 
-// An unbroken stretch of the date line that's on the written boundary, on either side of the map.
-data Run { south: Latitude, north: Latitude }
-
-fn date_line_runs(boundary: [Edge]) -> List<Run> {
-  var runs = List<Run>()
-  for edge in boundary.filter(edge => edge.is_on_date_line()).sorted_by(edge => edge.low.y) {
-    if edit runs.last() is some(run) and edge.low.y <= run.north {
-      run.north = max(run.north, edge.high.y)
-    } else {
-      runs.push(Run { south: edge.low.y, north: edge.high.y })
-    }
-  }
-
-  runs
-}
-
 // Segments along the date line are replaced when the cuts are closed, so Damage doesn't cover them.
-fn lost_along_date_line(path: Path, runs: [Run]) -> Bool {
+fn lost_along_date_line(path: Path, written: Stretches) -> Bool {
   // A spike or an inlet that has closed up may lie on a cut, which is written all the same.
   if path.retraces_date_line() { return true }
 
-  path.segments.any(segment => {
-    if not segment.is_on_date_line() { return false }
-    at = runs.partition_point(run => run.north < max(segment.from.y, segment.to.y))
-    at == runs.size or runs[at].south > min(segment.from.y, segment.to.y)
-  })
+  seam = seams.of(path)
+  path.stretches().any(stretch => not written.covers_with(seam, stretch.south, stretch.north))
 }

@@ -2,7 +2,7 @@
 
 import ./dateline { Path }
 import ./edges { RingId }
-import ./grid { Grid, Latitude, Point, full_turn, half_turn }
+import ./grid { Grid, Latitude, Point, full_turn, half_turn, quarter_turn }
 
 // Legs aren't cut here, as that would move them. They run on past the date line instead.
 type Unwrapped = Int where -2 * full_turn <= it <= 2 * full_turn
@@ -47,8 +47,7 @@ pub fn arrival(path: Path, leg: Size, place: Point, rounding: Grid) -> Size {
 fn leg_near(path: Path, index: Int, place: Point, rounding: Grid) -> Leg {
   require path.vertices.size > 1
 
-  at = index.floor_mod(path.vertices.size - 1)
-  (from, to) = (path.vertices[at], path.vertices[at + 1])
+  (from, to) = path.leg(index)
   width = dateline.leg_width(from, to)
   middle =
     place.x + (from.point.x + width / 2 - place.x + half_turn).floor_mod(full_turn) - half_turn
@@ -61,6 +60,17 @@ fn leg_near(path: Path, index: Int, place: Point, rounding: Grid) -> Leg {
       is_here: rounding.round(to.point).on_globe() == place,
     },
   }
+}
+
+// For a pass through a place on the date line, this is -1 if it kept west of the line as given, 1
+// if it kept east, and 0 if there was no gap between them.
+pub fn Pass.side_of_date_line(self) -> Int {
+  claim -1 <= result <= 1
+
+  south = Corner { x: half_turn, y: -quarter_turn, is_here: false }
+  date_line = Leg { from: south, to: Corner { ..south, y: quarter_turn } }
+  if @legs.any(leg => leg.meets(date_line)) { return 0 }
+  if @legs.any(leg => leg.from.x + leg.to.x < full_turn) { -1 } else { 1 }
 }
 
 // The passes through one point are in order of their rings. This adds a ring to `pinched` if

@@ -6,6 +6,7 @@ import ./dateline { Path }
 import ./edges { Edge, RingId, Source }
 import ./grid { Grid, Latitude, Point, half_turn, quarter_turn }
 import ./passes { Pass }
+import ./seams
 import ./snap
 import ./strips { Stroke }
 
@@ -23,22 +24,30 @@ pub fn find(
   fates: [Fate],
   rounding: Grid,
 ) -> Set<RingId> {
-  require enclosed.size == rings.size and fates.size == rings.size
+  require rings.size > 0 and enclosed.size == rings.size and fates.size == rings.size
 
   stops = date_line_stops(boundary)
   written = visits_by_ring(boundary, stops)
+  seam = seams.of(rings[0])
 
   // This goes backward, so that a redrawn ring is only looked at where a later one touches it.
-  var junctions = Map<Point, List<Pass>>()
+  var junctions = Map<Point, List<Pass>>(), pinched = Set<RingId>()
   for ring, path in reverse rings {
     visits = written.get(ring) else []
     match fates[ring] {
       :whole => {
-        along = visits_along_date_line(path, enclosed[ring], stops)
+        var along = visits_along_date_line(path, enclosed[ring], stops)
+        if ring == 0 { along.retain(visit => not seam.surrounds(visit.place)) }
+
+        var at_seam = List<(Point, Int)>()
         for Visit { place, leg } in arrivals(path, visits + along, rounding) {
           pass = Pass(ring, path, [leg], place, rounding)
+          if seam.surrounds(place) { at_seam.push((place, pass.side_of_date_line())) }
           junctions.get_or_insert(place, []).push(pass)
         }
+
+        hole: [Edge] = if ring == 0 { [] } else { enclosed[ring] }
+        if fates[0] is :whole and closes_on_seam(at_seam, hole) { pinched.add(ring) }
       }
       :redrawn => {
         var places = Set.of(visits.map(visit => visit.place) + shores(enclosed[ring], stops))
@@ -55,13 +64,24 @@ pub fn find(
     }
   }
 
-  var pinched = Set<RingId>()
   for _, edit junction in junctions {
     junction.reverse()
     if junction.size > 1 { passes.add_pinched(junction, edit pinched) }
   }
 
   pinched
+}
+
+// Whether a ring that's written at these places on the outline's seam was apart from it, given the
+// side that it kept to at each. There was no gap if a hole takes the ground across the seam too.
+fn closes_on_seam(sides: [(Point, Int)], hole: [Edge]) -> Bool {
+  if sides.is_empty() { return false }
+
+  west = seams.along(hole.filter(edge => edge.low.x == half_turn))
+  east = seams.along(hole.filter(edge => edge.high.x == -half_turn))
+  sides.any(
+    ((place, side)) => (side < 0 and not east.has(place)) or (side > 0 and not west.has(place))
+  )
 }
 
 // One visit for each time that the ring comes to a place, by the leg that brings it there.
