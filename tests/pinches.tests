@@ -98,9 +98,9 @@ test "a corner that's on an edge across the date line touches as given" {
     == "hole 0 pinched"
 }
 
-test "edges that overlapped had no gap to close" {
-  expect lost("0 0, 2 2.1, 4 0, 4 4, 2 1.9, 0 4") == ""
-  expect lost(square, ["3 -0.2, 4 2, 2 2"]) == ""
+test "edges that crossed had no gap to close" {
+  expect lost("0 0, 2 2.1, 4 0, 4 4, 2 1.9, 0 4") == "crossed"
+  expect lost(square, ["3 -0.2, 4 2, 2 2"]) == "crossed, hole 0 crossed"
 }
 
 test "a touch as given doesn't hide a pinch of the same rings, or at the same point" {
