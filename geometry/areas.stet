@@ -10,6 +10,7 @@ import ./polygons { Polygon }
 import ./regions { Damage, Region }
 import ./seams { Stretches }
 import ./snap
+import ./visits { Visits }
 
 // The first ring is the outline, and the rest are holes.
 pub fn draw(
@@ -75,7 +76,7 @@ fn kinds_by_ring(
     )
   }
 
-  pinched = pinches.find(rings, enclosed, boundary, kinds.map(fate), rounding)
+  pinched = pinches.find(rings, enclosed, Visits(boundary), kinds.map(fate), rounding)
   for ring, edit own in kinds {
     if pinched.has(ring) { own.push(:pinched) }
   }
