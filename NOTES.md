@@ -41,7 +41,11 @@ None.
   the other edge, due north, south, east or west. That only excuses those two parts of the boundary,
   at the point that the corner rounds to. Edges that crossed or overlapped as given had no gap.
 - A hole can be pinched against what's written of a crossed or flattened ring, unless it touched
-  any part of that ring there as given. It isn't pinched against anything that was left out.
+  any part of that ring there as given. It isn't pinched against anything that was left out. A ring
+  that only crossed as given counts as a whole one for this.
+- Where edges that crossed as given are written touching, the crossing needn't have been near, and
+  the edges include those that merged into the point or were flattened through it. A touch as given
+  is never such a crossing, even if a ring passes through it to the other side.
 - A coordinate is rounded as the decimal that it prints as, so 1.005 is a half and becomes 1.01.
 - The precision stops at 12 places, since an F64 is good for 15 digits and a longitude uses three.
 - A segment of 180 degrees, give or take 4e-13 for the error in floats, goes east if the given
@@ -61,12 +65,13 @@ None.
   a hole that vanishes as it's bent comes after all of the others. A ring that it crossed is still
   `:crossed`, and one whose edge it cancelled before any bending is still `:flattened`.
 - A hole that only crosses another ring at corners or along the date line is `:flattened`, and not
-  `:crossed`. One whose overlap with the area is too thin to write may be `:outside`.
+  `:crossed`, unless the edges that crossed are written touching. One whose overlap with the area is
+  too thin to write may be `:outside`.
 - A hole is used if one of its edges is written, or if it has ground to itself. Where only other holes
   take some ground, the earliest that covers it is used too, and is reported for what happened to it.
 - A band around the world whose ends are written meeting on the date line is `:pinched` if they were
-  apart as given, even if they meet along a line, and otherwise isn't reported. If they meet along a
-  line anywhere else, they're joined, and it's `:flattened`.
+  apart as given and `:crossed` if they crossed, even if they meet along a line, and otherwise isn't
+  reported. If they meet along a line anywhere else, they're joined, and it's `:flattened`.
 - A band's ends meet as given where both are on the date line, or at most 4e-13 past it. A hole across
   them there is no loss to the band, even if the band is itself a hole. A hole can be pinched against
   them, but not where it takes the ground on the other side.

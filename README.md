@@ -105,13 +105,16 @@ Each `Collapse` has a `place` (the feature, its part and perhaps a hole, counted
 | `:merged_points(n)` | n positions rounded to the same point as the one before, and were left out. |
 | `:vanished` | A route, area or hole has no length or area, and was left out. That includes a hole that closes up as its edges are bent, wherever it lies. If nothing remains of a feature, its geometry is null. |
 | `:flattened` | Part of a ring was left out, such as a spike with no width, or the wall between a hole and the outside. |
-| `:crossed` | A ring crossed itself or another, as given or once rounded, and was redrawn so as not to. |
+| `:crossed` | A ring crossed itself or another, as given or once rounded, and was redrawn so as not to. That includes edges that crossed as given and are written touching at a point. |
 | `:outside` | A hole is outside its outline or within other holes, and was left out. Deleting all such holes leaves the same ground, to within the rounding. |
 | `:pinched` | A neck, a bay's mouth or the wall beside a hole closed to a point. The ring is written touching itself, or another ring of its area, where they were apart as given. |
 
 Where two rings touch, only the later one is pinched. The outline comes first, and then the holes in
 order. A ring gets one `:pinched` at most, after any `:merged_points`, and none if it has any other
 kind of entry. Routes aren't pinched.
+
+A crossing that rounding removes altogether isn't reported, and nor is a touch as given. So an empty
+report doesn't show that the data was sound.
 
 If the ends of a band round the world meet on the date line as given, a hole across them is no loss
 to it. So a mask of the world with a hole round Fiji has an empty report.
@@ -194,7 +197,8 @@ reported as vanished just if they close up, whether they're on the ground, in a 
 Random areas whose corners are on or beside their other edges are written at 0 places, on the date
 line and off it. A pinch has to be a touch in the text, and if nothing touched as given, a touch in
 the text has to be reported. Where no edge was bent, a walk along each ring says which are pinched.
-Which ring is pinched by a bent edge, and judging to 13 places, are tested by examples.
+Which ring is pinched by a bent edge, and judging to 13 places, are tested by examples. When the
+corners are nudged, the same walk says which rings crossed as given and have to be reported.
 
 Random holes across the ends of a band have to be reported as they are across a cut, apart from a
 pinch against those ends.
@@ -221,7 +225,8 @@ it's tangled. Time grows quadratically when very many edges span the same longit
 crosses the date line 400,000 times takes about 13 seconds. A tangled one with 100,000 long edges
 side by side takes 2 to 7, and test/long_edges.stet times shapes like that.
 
-test/pinches.stet times areas with up to 100,000 touches, which add about a microsecond each. Time
+test/pinches.stet times areas with up to 100,000 touches, which add a few microseconds each. Time
 is quadratic if thousands of rings come to one written point, and either all overlapped there as
 given or touch a flattened ring that comes there as often: 20,000 of the latter take 4 seconds. It
-can also be for thousands of slanting edges that interleave within one step of a touch.
+can also be for thousands of slanting edges that interleave within one step of a touch. If 50,000
+rings come to one point and any of them crossed there as given, finding those can take 3 to 20 seconds.

@@ -62,6 +62,7 @@ pub type CollapseKind =
   | flattened
 
   // The ring crossed itself or another, as given or once rounded, and was redrawn so as not to.
+  // Rounding may have done that, by leaving the edges that crossed touching at a point.
   | crossed
 
   // The hole was left out, as it takes no ground of its own. It's outside the outline, or within

@@ -1,6 +1,7 @@
 // Turns an area's rings into polygons, and says what became of each ring.
 
 import ../problems { Collapse, CollapseKind, Place, Refusal }
+import ./crossings
 import ./dateline { Path }
 import ./edges { Edge, RingId, Source }
 import ./grid { Grid, Point }
@@ -56,32 +57,41 @@ fn kinds_by_ring(
   enclosed: [List<Edge>],
   boundary: [Edge],
   vanished: Set<RingId>,
-  damage: Damage,
+  take damage: Damage,
   rounding: Grid,
 ) -> List<List<CollapseKind>> {
   require rings.size > 0 and enclosed.size == rings.size
 
-  runs = seams.along(boundary)
   outside = holes_outside(enclosed, boundary, vanished, rounding)
-  var kinds = List<List<CollapseKind>>()
+  runs = seams.along(boundary)
   for ring, path in rings {
-    kinds.push(
-      if vanished.has(ring) {
-        [:vanished]
-      } else if outside.has(ring) {
-        [:outside]
-      } else {
-        changes(path, ring, damage, runs)
-      }
-    )
+    if lost_along_date_line(path, runs) { damage.flattened.add(ring) }
   }
 
-  pinched = pinches.find(rings, enclosed, Visits(boundary), kinds.map(fate), rounding)
-  for ring, edit own in kinds {
-    if pinched.has(ring) { own.push(:pinched) }
-  }
+  fates: List<Fate> = List.filled_by(rings.size, ring => {
+    if vanished.has(ring) or outside.has(ring) { return :left_out }
+    if damage.crossed.has(ring) or damage.flattened.has(ring) { :redrawn } else { :whole }
+  })
 
-  kinds
+  visited = Visits(boundary)
+  pinched = pinches.find(rings, enclosed, visited, fates, rounding)
+  crossings.find(rings, enclosed, visited, fates, rounding, edit damage.crossed)
+
+  List.filled_by(rings.size, ring => {
+    if vanished.has(ring) { return [:vanished] }
+    if outside.has(ring) { return [:outside] }
+
+    var kinds = List<CollapseKind>()
+    if rings[ring].merged > 0 { kinds.push(:merged_points(rings[ring].merged)) }
+    if damage.crossed.has(ring) {
+      kinds.push(:crossed)
+    } else if pinched.has(ring) {
+      kinds.push(:pinched)
+    }
+
+    if damage.flattened.has(ring) { kinds.push(:flattened) }
+    kinds
+  })
 }
 
 // Returns the area's boundary, and the holes that have nothing left.
@@ -192,20 +202,6 @@ fn holes_outside(
 
   for pile in laid.piles(outside) { outside.swap_remove(pile.first) }
   outside
-}
-
-// What happened to a ring that was written.
-fn changes(path: Path, ring: RingId, damage: Damage, runs: Stretches) -> List<CollapseKind> {
-  var kinds = List<CollapseKind>()
-  if path.merged > 0 { kinds.push(:merged_points(path.merged)) }
-  if damage.crossed.has(ring) { kinds.push(:crossed) }
-  if damage.flattened.has(ring) or lost_along_date_line(path, runs) { kinds.push(:flattened) }
-  kinds
-}
-
-fn fate(kinds: [CollapseKind]) -> Fate {
-  if kinds.any(kind => kind is :vanished | :outside) { return :left_out }
-  if kinds.any(kind => kind is :crossed | :flattened) { :redrawn } else { :whole }
 }
 
 // Segments along the date line are replaced when the cuts are closed, so Damage doesn't cover them.

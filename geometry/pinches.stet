@@ -26,14 +26,13 @@ pub fn find(
   // This goes backward, so that a redrawn ring is only looked at where a later one touches it.
   var junctions = Map<Point, List<Pass>>(), pinched = Set<RingId>()
   for ring, path in reverse rings {
-    written = visited.written(ring)
     match fates[ring] {
       :whole => {
         var along = visited.along_date_line(path, enclosed[ring])
         if ring == 0 { along.retain(visit => not seam.surrounds(visit.place)) }
 
         var at_seam = List<(Point, Int)>()
-        for Visit { place, leg } in arrivals(path, written + along, rounding) {
+        for Visit { place, leg } in arrivals(path, visited.written(ring) + along, rounding) {
           pass = Pass(ring, path, [leg], place, rounding)
           if seam.surrounds(place) { at_seam.push((place, pass.side_of_date_line())) }
           junctions.get_or_insert(place, []).push(pass)
@@ -43,7 +42,7 @@ pub fn find(
         if fates[0] is :whole and closes_on_seam(at_seam, hole) { pinched.add(ring) }
       }
       :redrawn => {
-        var places = Set.of(written.map(visit => visit.place) + visited.shores(enclosed[ring]))
+        var places = visited.places(ring, enclosed[ring])
         places.retain(place => junctions.has(place))
 
         // Any of its legs that come near may be part of what's written, so they make one pass.

@@ -12,16 +12,42 @@ import ./strips { Stroke }
 // A place where a leg is written.
 pub data Visit { place: Point, leg: Size }
 
-pub type Visits { stops: List<Point>, by_ring: Map<RingId, List<Visit>> }
+pub type Visits {
+  stops: List<Point>,
+  by_ring: Map<RingId, List<Visit>>,
+
+  // How many edges end at each stop, not counting the two sides of a cut.
+  ends: Map<Point, Int> = Map(),
+}
 
 pub fn Visits.new(boundary: [Edge]) -> Visits {
   stops = date_line_stops(boundary)
   by_ring = visits_by_ring(boundary, stops)
-  Visits { stops, by_ring }
+  var visits = Visits { stops, by_ring }
+  for place in visits.shores(boundary) { visits.ends.increment(place) }
+  for edge in boundary {
+    for end in [edge.low, edge.high] {
+      if end.x.abs() == half_turn and not edge.is_on_date_line() {
+        visits.ends.increment(end.on_globe())
+      }
+    }
+  }
+
+  visits
+}
+
+// Whether the boundary comes more than once to a place that has a visit.
+pub fn Visits.is_touch(self, place: Point) -> Bool {
+  place.x != half_turn or (@ends.get(place) is some(count) and count > 2)
 }
 
 // The visits of a ring's edges that are on the boundary.
 pub fn Visits.written(self, ring: RingId) -> [Visit] { @by_ring.get(ring) else [] }
+
+// The places where what's left of a redrawn ring is written, given its own boundary.
+pub fn Visits.places(self, ring: RingId, own: [Edge]) -> Set<Point> {
+  Set.of(@written(ring).map(visit => visit.place) + @shores(own))
+}
 
 // One visit for each time that the ring comes to a place, by the leg that brings it there.
 pub fn arrivals(path: Path, visits: [Visit], rounding: Grid) -> List<Visit> {
@@ -106,7 +132,7 @@ pub fn Visits.along_date_line(self, path: Path, own: [Edge]) -> List<Visit> {
 
 // The stops where a ring's own boundary runs along just one side of the date line. Where it runs
 // along both, that's only a cut.
-pub fn Visits.shores(self, own: [Edge]) -> List<Point> {
+fn Visits.shores(self, own: [Edge]) -> List<Point> {
   var ends = List<Latitude>()
   for edge in own {
     if edge.is_on_date_line() { ends.extend([edge.low.y, edge.high.y]) }

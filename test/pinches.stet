@@ -1,10 +1,11 @@
-// Writes large areas that touch in many places, as given or once rounded, and counts the pinches.
-// Each takes a second or less, and would take minutes if every pair of legs were compared.
+// Writes large areas that touch in many places, as given or once rounded, and counts the pinches
+// and crossings. Each takes a second or less, and would take minutes if every pair of legs were
+// compared.
 
-import mapwriter { Position, Precision, area, at }
+import mapwriter { CollapseKind, Position, Precision, area, at }
 import math { tau }
 
-data Wrong { what: Text, pinches: Int, time: Duration }
+data Wrong { what: Text, entries: Int, time: Duration }
 
 type Ring = List<Position>
 
@@ -50,12 +51,19 @@ fn fan(gap: F64) -> List<Ring> {
   })
 }
 
-fn check(what: Str, outline: Ring, holes: List<Ring>, precision: Precision, expected: Int) {
+fn check(
+  what: Str,
+  outline: Ring,
+  holes: List<Ring>,
+  precision: Precision,
+  expected: Int,
+  kind: CollapseKind = :pinched,
+) {
   start = Clock.monotonic()
   written = mapwriter.write([area(outline, holes)], precision)
   time = Clock.monotonic() - start
-  pinches = written.collapsed.count(collapse => collapse.kind == :pinched)
-  if pinches != expected or time > 20s { fail Wrong { what, pinches, time } }
+  entries = written.collapsed.count(collapse => collapse.kind == kind)
+  if entries != expected or time > 20s { fail Wrong { what, entries, time } }
 }
 
 fn main() {
@@ -67,4 +75,15 @@ fn main() {
     check("the row in a flattened outline at {gap}", spiked, row(gap), 6, size * each_pinch)
     check("the fan at {gap}", square(), fan(gap), 6, (size / 2 - 1) * each_pinch)
   }
+
+  // With less than no gap, they cross as given.
+  check("the crossed necklace", necklace(-1e-7), [], 6, 1, :crossed)
+  check("the crossed hourglass", hourglass(-1e-7), [], 0, 1, :crossed)
+  check("the crossed row", square(), row(-1e-7), 6, size + 1, :crossed)
+  check("the crossed row in a flattened outline", spiked, row(-1e-7), 6, size + 1, :crossed)
+
+  // One hole's tip is pushed into the next hole.
+  var pushed = fan(1e-7)
+  pushed[0][3] = at(175.5 + 4e-7, 4e-7 * 2.5 * tau / F64(size))
+  check("the crossed fan", square(), pushed, 6, 2, :crossed)
 }

@@ -1,7 +1,8 @@
 // Edges that crossed as given, and only touch once they're rounded.
 
-import mapwriter { Feature, area }
-import ./helpers { drawn, kinds, path }
+import mapwriter { Feature, Position, area, at }
+import math { tau }
+import ./helpers { drawn, kinds, path, report }
 
 const square = "0 0, 10 0, 10 10, 0 10"
 const both = "crossed, hole 0 crossed"
@@ -53,6 +54,13 @@ test "a ring that's crossed isn't pinched too" {
   expect lost("0 0, 2 2.1, 4 0, 6 1.9, 8 0, 8 4, 6 2.1, 4 4, 2 1.9, 0 4") == "crossed"
 }
 
+test "a hole is still pinched against a ring that only crossed as given" {
+  // The hole touches the outline's south side, and is apart from its north side.
+  outline = "0 0, 10 0, 10 8, 5 -0.2, 0 8"
+  expect lost(outline) == "crossed"
+  expect lost(outline, ["5.3 0, 9 1, 9 3"]) == "crossed, hole 0 pinched"
+}
+
 test "a ring is crossed even if something else happened to it" {
   spiked = "0 0, 10 0, 10 5, 13 5, 10 5.1, 10 10, 0 10"
   expect lost(spiked, ["5 10.1, 4 8, 6 8"]) == "crossed, flattened, hole 0 crossed"
@@ -78,4 +86,26 @@ test "an edge along the date line can be crossed, unless it's where a band's end
   expect lost("-179.9 0, 0 0, 179.9 0, 179.9 9, 0 9, -179.9 9", [tip]) == both
   expect lost("-180 0, 0 0, 180 0, 180 9, 0 9, -180 9", [tip]) == ""
   expect lost("170 0, 190 0, 190 9, 170 9", [tip]) == ""
+}
+
+test "of many holes that meet at one point, just those that crossed are reported" {
+  // One hole's tip is pushed sideways, to the middle of the next hole.
+  (count, pushed) = (40, each(0..40))
+  holes = List.filled_by(count, hole => {
+    angle = tau * F64(hole) / F64(count)
+    tip = if hole == pushed { polar(1e-7, angle + 1.25 * tau / F64(count)) } else { at(5.0, 5.0) }
+    ring: List<Position> = [tip, polar(4.0, angle), polar(4.0, angle + 0.5 * tau / F64(count))]
+    ring
+  })
+
+  crossed = report(area(path(square), holes)).filter(entry => entry.kind == :crossed)
+  expect crossed.filter_map(entry => entry.place.hole) == [pushed, (pushed + 1) % count].sorted()
+}
+
+fn polar(radius: F64, angle: F64) -> Position {
+  at(5.0 + radius * angle.cos(), 5.0 + radius * angle.sin())
+}
+
+test "a band's ends are reported if they crossed each other" {
+  expect lost("-180 0, 0 0, 179.9 0, 180.1 9, 90 9, 0 9, -180 9") == "crossed"
 }

@@ -1,0 +1,139 @@
+// Finds the rings whose legs crossed as given, and are written touching. Rounding has undone such a
+// crossing before the edges are untangled, so nothing else comes upon it.
+
+import ./dateline { Path }
+import ./edges { Edge, RingId }
+import ./grid { Grid, Longitude, Point, half_turn }
+import ./passes { Leg, Pass }
+import ./pinches { Fate }
+import ./seams
+import ./sweep
+import ./visits { Visit, Visits, arrivals }
+
+// Adds them to `crossed`. `enclosed` has each ring's own boundary, and `visited` is for the area's.
+pub fn find(
+  rings: [Path],
+  enclosed: [List<Edge>],
+  visited: Visits,
+  fates: [Fate],
+  rounding: Grid,
+  edit crossed: Set<RingId>,
+) {
+  require enclosed.size == rings.size and fates.size == rings.size
+
+  var junctions = Map<Point, List<Pass>>()
+  for ring, path in rings {
+    if fates[ring] is :left_out { continue }
+    var own = visited.written(ring) + visited.along_date_line(path, enclosed[ring])
+
+    // A redrawn ring may come to a place twice and be written there once. And where its legs have
+    // fallen together, the edge that's written names just one of them.
+    if fates[ring] is :redrawn {
+      var places = visited.places(ring, enclosed[ring])
+      places.retain(place => visited.is_touch(place))
+      own.retain(visit => places.has(visit.place))
+      own.append(visits.near(path, places.keys(), 0, rounding))
+    }
+
+    // A seam bounds no ground, so anything may cross it.
+    seam = seams.of(path)
+    for Visit { place, leg } in arrivals(path, own, rounding) {
+      var pass = Pass(ring, path, [leg], place, rounding)
+      if seam.has(place) { pass.leave_out_date_line() }
+      junctions.get_or_insert(place, []).push(pass)
+    }
+  }
+
+  for place, junction in junctions { add_crossed(junction, place, edit crossed) }
+}
+
+const few = 8
+
+// Adds the ring of each pass that crosses another.
+fn add_crossed(junction: [Pass], place: Point, edit crossed: Set<RingId>) {
+  if junction.size <= few {
+    for index, pass in junction {
+      for other in junction[..index] {
+        if passes.any_pair(pass.legs, other.legs, (a, b) => a.crosses(b)) {
+          for ring in [pass.ring, other.ring].filter_map(ring => ring) { crossed.add(ring) }
+        }
+      }
+    }
+  } else if may_be_tangled(junction.flat_map(pass => pass.legs), place) {
+    var strands = List<Strand>()
+    for index, pass in junction {
+      if pass.ring is some(ring) {
+        strands.append(pass.legs.map(leg => Strand(leg, index, ring)))
+      }
+    }
+
+    add_crossing(strands, strands, false, edit crossed)
+  }
+}
+
+// A sweep quickly shows that legs only meet at their ends, however many there are. They're moved
+// to the middle of the map for it, and this gives up on any that are too long to fit.
+fn may_be_tangled(legs: [Leg], place: Point) -> Bool {
+  var moved = List<Edge>(), repeated = Set<RingId>()
+  for leg in legs {
+    from = Point { x: Longitude.of(leg.from.x - place.x) else return true, y: leg.from.y }
+    to = Point { x: Longitude.of(leg.to.x - place.x) else return true, y: leg.to.y }
+    if (to.x - from.x).abs() > half_turn { return true }
+    if from != to { moved.push(Edge(from, to).with_weight(1)) }
+  }
+
+  sweep.edges_below(edges.merge(moved, edit repeated)) is none
+}
+
+// A leg, turned to start at the written point if it can, and the pass that it's in.
+data Strand { leg: Leg, pass: Size, ring: RingId }
+
+fn Strand.new(leg: Leg, pass: Size, ring: RingId) -> Strand {
+  Strand { leg: if leg.to.is_here { Leg { from: leg.to, to: leg.from } } else { leg }, pass, ring }
+}
+
+// Adds the ring of each strand that crosses one of the others, in another pass.
+//
+// Thousands of rings may fan out from one point, where a box around their legs would rule nothing
+// out. So this has one box for the others' starts and one for their ends, and only goes on with the
+// strands that run between those. Then it halves the others, by their starts and their ends in
+// turn.
+// allow(deep-input): each level halves the others.
+fn add_crossing(
+  strands: [Strand],
+  take others: List<Strand>,
+  is_by_start: Bool,
+  edit crossed: Set<RingId>,
+) {
+  decreases others.size
+
+  if others.size <= few {
+    for strand in strands {
+      if others.any(other => other.pass != strand.pass and strand.leg.crosses(other.leg)) {
+        crossed.add(strand.ring)
+      }
+    }
+
+    return
+  }
+
+  var starts = others[0].leg.from.box(), ends = others[0].leg.to.box()
+  for other in others {
+    starts = starts.union(other.leg.from.box())
+    ends = ends.union(other.leg.to.box())
+  }
+
+  between =
+    strands.filter(strand => not crossed.has(strand.ring) and strand.leg.may_cross(starts, ends))
+  if between.is_empty() { return }
+
+  is_by_longitude = (if is_by_start { starts } else { ends }).is_wide()
+  others.sort_by_int(other => {
+    corner = if is_by_start { other.leg.from } else { other.leg.to }
+    if is_by_longitude { corner.x } else { corner.y }
+  })
+
+  rest = others.split_off(others.size / 2)
+  add_crossing(between, others, not is_by_start, edit crossed)
+  add_crossing(between, rest, not is_by_start, edit crossed)
+}
