@@ -19,7 +19,8 @@ None.
 11. A curved leg is drawn the same in both directions.
 12. Rules 1 to 9 hold for a curved feature too, as if its added positions had been given.
 13. A box covers just the ground between its sides, to within the rounding.
-14. Boxes that share a side are written with no gap or overlap between them.
+14. Boxes that share a side, given as the same number, are written with no gap or overlap between
+    them.
 15. Whether a box's sides are the same meridian doesn't depend on the precision.
 16. Deleting every hole that's reported as `:outside` leaves the same ground, to within the rounding.
 
@@ -31,7 +32,8 @@ None.
   0, -180, is written.
 - An edge from -180 to 180 has no width, since data that's already cut has such edges. So the usual
   rectangle of the whole world vanishes, and is reported. A route drops such an edge as a repeat.
-- A ring that crosses itself is redrawn and reported. Everything that it goes around is kept.
+- A ring that crosses itself is redrawn and reported. Everything that it goes around is kept, except
+  that ground which it goes round once each way, a whole turn apart, may be left out.
 - One tangle may bend an area's other edges. If its rings cross anywhere, or a corner lies on an
   edge, each edge that passes within half a step of a corner is bent through it. That's only
   reported if something collapses by it.
@@ -75,7 +77,6 @@ None.
 - A band's ends meet as given where both are on the date line, or at most 4e-13 past it. A hole across
   them there is no loss to the band, even if the band is itself a hole. A hole can be pinched against
   them, but not where it takes the ground on the other side.
-- The parts of `areas` aren't merged or checked against each other.
 - A bounding box reaches across the date line, with west greater than east, whenever that makes it
   narrower, even if none of its shapes crosses.
 - Properties keep their order and aren't rounded. Setting one again replaces it. A float that isn't

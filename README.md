@@ -44,6 +44,10 @@ great circles. So one from -100 to 100 crosses the Pacific, and one from -180 to
 go the long way, add a position in between. One of 180 degrees goes the way that its longitudes are
 given.
 
+**The parts of one feature aren't merged or checked against each other.** Strict readers reject a
+MultiPolygon whose parts overlap or share a border, so merge those first, or make them separate
+features.
+
 `write` fails with a `Refusal` if a ring encircles a pole, a latitude isn't from -90 to 90, or a
 longitude isn't finite. It has the `place` and the `reason`, and prints as an explanation.
 
