@@ -69,8 +69,9 @@ None.
 - A hole that only crosses another ring at corners or along the date line is `:flattened`, and not
   `:crossed`, unless the edges that crossed are written touching. One whose overlap with the area is
   too thin to write may be `:outside`.
-- A hole is used if one of its edges is written, or if it has ground to itself. Where only other holes
-  take some ground, the earliest that covers it is used too, and is reported for what happened to it.
+- A hole is used if one of its edges is written, or if it has ground to itself. Where some ground is
+  taken only by holes that have neither, the earliest that covers it is used too, and is reported
+  for what happened to it.
 - A band around the world whose ends are written meeting on the date line is `:pinched` if they were
   apart as given and `:crossed` if they crossed, even if they meet along a line, and otherwise isn't
   reported. If they meet along a line anywhere else, they're joined, and it's `:flattened`.
