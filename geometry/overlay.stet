@@ -1,7 +1,6 @@
 // Lays an area's rings over one another, to find which holes cover each part of the outline. A
 // winding number could only count them.
 
-import sorted { SortedSet }
 import ./edges { Edge, RingId, Source }
 import ./grid { Grid }
 import ./regions
@@ -86,16 +85,26 @@ pub data Pile { size: Size, first: RingId }
 
 // Holes come in order, except that those in `spare` come after all of the others.
 pub fn Overlay.piles(self, spare: Set<RingId>) -> List<Pile> {
-  var piles = List<Pile>(), is_in_outline = false, holes = SortedSet<(Bool, RingId)>()
+  var piles = List<Pile>(), is_in_outline = false, holes = Set<RingId>()
+
+  // A hole that the walk has left is only removed from this once it comes to the top.
+  var entered = Heap<(Bool, RingId)>()
   for event in @walk {
     match event {
       :crosses(0) => is_in_outline = not is_in_outline
-      :crosses(ring) => {
-        key = (spare.has(ring), ring)
-        if not holes.remove(key) { _ = holes.add(key) }
+      :crosses(ring) => if not holes.swap_remove(ring) {
+        holes.add(ring)
+        entered.push((spare.has(ring), ring), (a, b) => a < b)
       }
-      :arrives => if is_in_outline and holes.first() is some((_, first)) {
-        piles.push(Pile { size: holes.size(), first })
+      :arrives => while entered.peek() is some((_, first)) {
+        decreases entered.size
+
+        if holes.has(first) {
+          if is_in_outline { piles.push(Pile { size: holes.size, first }) }
+          break
+        }
+
+        entered.pop((a, b) => a < b)
       }
     }
   }
