@@ -194,9 +194,9 @@ report and keeps its rounded corners. For an area that's cut, that last check is
 If rounding stretches such a span, the point that it gets is checked to be on the segment.
 
 For areas made of whole squares, on the date line and off it, counting the squares says which rings
-have to be reported as vanished, flattened or outside, and which mustn't be. Where holes overlap, those
-that are outside have to be ones that can all be deleted together. Random thin holes have to be
-reported as vanished just if they close up, whether they're on the ground, in a hole or outside.
+have to be reported as vanished, flattened or outside, and which mustn't be. Where holes overlap,
+those that are outside have to be ones that can all be deleted together. Random thin holes have to
+be reported as vanished just if they close up, whether they're on the ground, in a hole or outside.
 
 Random areas whose corners are on or beside their other edges are written at 0 places, on the date
 line and off it. A pinch has to be a touch in the text, and if nothing touched as given, a touch in
@@ -233,4 +233,5 @@ test/pinches.stet times areas with up to 100,000 touches, which add a few micros
 is quadratic if thousands of rings come to one written point, and either all overlapped there as
 given or touch a flattened ring that comes there as often: 20,000 of the latter take 4 seconds. It
 can also be for thousands of slanting edges that interleave within one step of a touch. If 50,000
-rings come to one point and any of them crossed there as given, finding those can take 3 to 20 seconds.
+rings come to one point and any of them crossed there as given, finding those can take up to about
+20 seconds.
