@@ -123,6 +123,9 @@ report doesn't show that the data was sound.
 If the ends of a band round the world meet on the date line as given, a hole across them is no loss
 to it. So a mask of the world with a hole round Fiji has an empty report.
 
+If a band is already `:crossed` or `:flattened`, a hole that's written touching its ends may get no
+`:pinched` or `:crossed`, and the band may get no `:crossed` for it.
+
 ## What's proved
 
 These hold for curved features as well as straight ones. mapwriter_spec.stet has the terms of the
