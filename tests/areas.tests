@@ -85,10 +85,27 @@ test "a ring that encircles a pole is refused" {
   expect "{refusal}".starts_with("feature 0, part 0: the ring goes all the way round in longitude")
 }
 
+test "one that comes back along the pole in steps is written" {
+  outline = "-180 -84, -60 -70, 60 -70, 180 -84, 180 -90, 0 -90, -180 -90"
+  expect cut(outline)
+    == "Polygon [[[-180,-90],[0,-90],[180,-90],[180,-84],[60,-70],[-60,-70],[-180,-84],[-180,-90]]]"
+
+  expect member(area(path(outline)), "bbox") == "[-180,-90,180,-70]"
+  expect lost(outline) == ""
+}
+
 test "sectors may meet at a pole" {
   halves = ["-90 80, 90 80, 90 90, -90 90", "90 80, 270 80, 270 90, 90 90"]
   feature = areas(halves.map(half => Area { outline: path(half) }))
   expect member(feature, "bbox") == "[-180,80,180,90]" and kinds(feature) == ""
+}
+
+test "parts that overlap aren't merged or reported" {
+  squares = ["0 0, 4 0, 4 4, 0 4", "2 2, 6 2, 6 6, 2 6"]
+  feature = areas(squares.map(square => Area { outline: path(square) }))
+  expect drawn(feature)
+    == "MultiPolygon [[[[0,0],[4,0],[4,4],[0,4],[0,0]]],[[[2,2],[6,2],[6,6],[2,6],[2,2]]]]"
+  expect kinds(feature) == ""
 }
 
 test "an area with nothing inside vanishes" {

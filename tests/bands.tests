@@ -11,6 +11,14 @@ fn world(holes: [Str], west: Str = "-180", east: Str = "180") -> Feature {
   area(path("{west} -90, 0 -90, {east} -90, {east} 90, 0 90, {west} 90"), holes.map(path))
 }
 
+test "a band's ends are joined if they meet off the date line" {
+  band = area(path("10 0, 130 0, 250 0, 370 0, 370 5, 250 5, 130 5, 10 5"))
+  expect drawn(band)
+    == "Polygon [[[-180,0],[-110,0],[10,0],[130,0],[180,0],[180,5],[130,5],[10,5],[-110,5],"
+      + "[-180,5],[-180,0]]]"
+  expect kinds(band) == "flattened"
+}
+
 test "a hole across a band's ends is no loss to it" {
   expect drawn(world([fiji]))
     == "Polygon [[[-180,-90],[0,-90],[180,-90],[180,-21],[177,-21],[177,-12],[180,-12],[180,90],"
@@ -30,6 +38,13 @@ test "nor is it if they overlap by the error in floats" {
 
 test "a hole that's a band loses nothing at its own ends either" {
   expect kinds(world(["-180 -10, 0 -10, 180 -10, 180 10, 0 10, -180 10"])) == ""
+}
+
+test "a band's other holes can be outside or vanish, as any area's can" {
+  within_fiji = "179 -18, 181 -18, 181 -16, 179 -16"
+  feature = world([fiji, within_fiji, "20 20, 20.001 20, 20.001 20.001, 20 20.001"])
+  expect drawn(feature, 2) == drawn(world([fiji]), 2)
+  expect kinds(feature, 2) == "hole 1 outside, hole 2 vanished"
 }
 
 test "a band whose ends were apart is still reported" {

@@ -138,6 +138,22 @@ test "a west that's any further above east goes all the way round" {
   expect drawn(box(10.0000000000005, 0.0, 10.0, 5.0)) == band
 }
 
+test "sides that are turns apart are also one meridian if they all but meet once they're read" {
+  line = box(181.00000000000045, 0.0, -179.0, 5.0)
+  expect drawn(line, 12) == "null" and kinds(line, 12) == "vanished"
+
+  wide = box(181.0000000000005, 0.0, -179.0, 5.0)
+  expect sound(wide, 12)
+    == "MultiPolygon [[[[-180,0],[-179,0],[-179,5],[-180,5],[-180,0]]],"
+      + "[[[-178.999999999999,0],[0,0],[180,0],[180,5],[0,5],[-178.999999999999,5],"
+      + "[-178.999999999999,0]]]]"
+  expect member(wide, "bbox", 12) == "[-178.999999999999,0,-179,5]"
+
+  // This has the same gap as the first, but its sides aren't a turn apart.
+  round = box(1.00000000000045, 0.0, 1.0, 5.0)
+  expect drawn(round) == band and kinds(round) == "flattened"
+}
+
 test "a west that's below east by the error in floats may round a step from it" {
   expect sound(box(0.44999999999999996, 0.0, 0.45, 5.0), 1)
     == "Polygon [[[0.4,0],[0.5,0],[0.5,5],[0.4,5],[0.4,0]]]"

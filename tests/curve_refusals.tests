@@ -1,4 +1,4 @@
-import mapwriter { Area, Place, Reason, Refusal, areas, at, point, route, routes, write }
+import mapwriter { Area, Place, Reason, Refusal, area, areas, at, point, route, routes, write }
 import ./helpers { curved_area, curved_route, drawn, path }
 
 test "a tolerance that isn't from 0.000001 to 1 is refused, on any kind of feature" {
@@ -85,6 +85,26 @@ test "a refusal only counts the positions that were given" {
 test "a curved ring that encircles a pole is refused" {
   expect write([curved_area("0 80, 120 80, -120 80")], 4) fails Refusal {
     reason: :encircles_pole,
+    ..,
+  }
+}
+
+test "a hole's fault is refused before an outline that encircles a pole" {
+  polar = "0 80, 120 80, -120 80"
+  expect write([area(path(polar), [path("1 1, 4 91, 1 4")])], 6) fails Refusal {
+    place: Place { feature: 0, part: 0, hole: 0 },
+    reason: :bad_latitude(1),
+  }
+
+  expect write([curved_area(polar, ["10 20, -170 -20, -40 0"])], 6) fails Refusal {
+    place: Place { feature: 0, part: 0, hole: 0 },
+    reason: :opposite_ends(0),
+  }
+}
+
+test "a bad position is refused before an earlier leg whose ends are opposite" {
+  expect write([curved_route("10 20, -170 -20, 0 95")], 6) fails Refusal {
+    reason: :bad_latitude(2),
     ..,
   }
 }

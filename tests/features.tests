@@ -1,5 +1,5 @@
 import json { Json }
-import mapwriter { Place, Refusal, area, at, point, points, route, write }
+import mapwriter { Collapse, Place, Refusal, area, at, box, point, points, route, write }
 import ./helpers { drawn, member, path }
 
 test "a collection has a line for each feature" {
@@ -39,6 +39,17 @@ test "a box holds all of a feature's points, and the collection's holds every fe
     area(path("0 0, -40 0, 0 50")),
   ]
   expect json.parse(write(features, 6).geojson).at("bbox").json() == "[-40,-30,20,50]"
+}
+
+test "a feature that vanishes doesn't count toward the collection's box" {
+  fiji = box(177.0, -21.0, -178.0, -12.0)
+  written = write([fiji, route(path("0 0, 0.001 0")), point(at(-171.755, -13.855))], 2)
+  expect written.collapsed == [Collapse { place: Place { feature: 1 }, kind: :vanished }]
+
+  document = json.parse(written.geojson)
+  expect document.at("features").item(2).at("geometry").at("coordinates").json()
+    == "[-171.75,-13.85]"
+  expect document.at("bbox").json() == "[177,-21,-171.75,-12]"
 }
 
 data Depth is Json { meters: F64, surveys: List<Int> }

@@ -73,6 +73,13 @@ test "a hole that doesn't close up is still outside, even if it's thin" {
   expect kinds(ten_wide(["21 1, 29 1.01, 25 1.01"]), 2) == "hole 0 outside"
 }
 
+test "a hole that's outside has no entry for its merged positions" {
+  feature = ten_wide(["20 20, 20.1 20, 24 20, 20 24", "1 1, 1.1 1, 4 1, 1 4"])
+  expect drawn(feature, 0)
+    == "Polygon [[[0,0],[10,0],[10,10],[0,10],[0,0]],[[1,1],[1,4],[4,1],[1,1]]]"
+  expect kinds(feature, 0) == "hole 0 outside, hole 1 merged_points(1)"
+}
+
 test "a hole that closes up against another takes nothing from it" {
   (thin, wide) = ("2 1, 6 1.01, 9 1.02", "1 1, 9 1.02, 5 4")
   expect kinds(ten_wide([thin, wide, tangle]), 2) == "hole 0 vanished"
