@@ -1,6 +1,6 @@
 import mapwriter { Feature, Position, Precision, Refusal, area, at, route, write }
 import random { Rng }
-import ./helpers { bbox, curved_area, curved_route, drawn, kinds, lines, member, path, report }
+import ./helpers { bbox, curved_area, curved_route, drawn, kinds, lines, path, polygons, report }
 import ./model { Ring, goes_round, merged_count, pairs }
 import ./random_shapes { expect_no_jumps, expect_valid }
 import ./scribbles { batch, pick_setting }
@@ -9,13 +9,9 @@ const outline = "150 40, -150 40, -150 60, 150 60"
 const north_hole = "175 61, 178 61, 178 62, 175 62"
 const south_hole = "175 41, 178 41, 178 42, 175 42"
 
-fn polygons(feature: Feature, precision: Precision = 4) -> List<List<Ring>> {
-  model.pieces(member(feature, "geometry", precision), piece => piece.list(f: model.read_positions))
-}
-
 test "the curves decide where an area is cut, and which holes are inside it" {
   feature = curved_area(outline, [north_hole, south_hole])
-  pieces = polygons(feature)
+  pieces = polygons(feature, 4)
   expect pieces.size == 2
   for (piece, side) in [(pieces[0], -180.0), (pieces[1], 180.0)] {
     expect pairs(piece[0]).any(((a, b)) => {
@@ -28,7 +24,7 @@ test "the curves decide where an area is cut, and which holes are inside it" {
   expect kinds(feature, 4) == "hole 1 outside"
 
   straight = area(path(outline), [path(north_hole), path(south_hole)])
-  expect polygons(straight)[1][1][0] == at(175.0, 41.0)
+  expect polygons(straight, 4)[1][1][0] == at(175.0, 41.0)
   expect kinds(straight, 4) == "hole 0 outside"
 }
 
@@ -36,8 +32,8 @@ test "neighbors and a route have the same positions along a border" {
   border = lines(curved_route("-150 40, 150 40"), 4).flat_map(line => pairs(line))
   (north, south) = (curved_area(outline), curved_area("150 20, -150 20, -150 40, 150 40"))
   expect border.size > 10
-  expect border.all(((a, b)) => polygons(north).any(piece => pairs(piece[0]).has((b, a))))
-  expect border.all(((a, b)) => polygons(south).any(piece => pairs(piece[0]).has((a, b))))
+  expect border.all(((a, b)) => polygons(north, 4).any(piece => pairs(piece[0]).has((b, a))))
+  expect border.all(((a, b)) => polygons(south, 4).any(piece => pairs(piece[0]).has((a, b))))
   expect kinds(north, 4) == "" and kinds(south, 4) == ""
 }
 

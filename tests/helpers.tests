@@ -1,6 +1,6 @@
 import json
 import mapwriter { Collapse, Feature, Position, Precision, area, at, route }
-import ./model
+import ./model { Ring }
 
 // Reads positions that are written as in "170 0, -170 10".
 pub fn path(text: Str) -> List<Position> {
@@ -34,6 +34,11 @@ pub fn drawn(feature: Feature, precision: Precision = 6) -> Text {
 // The lines of a route's geometry, as they're written.
 pub fn lines(feature: Feature, precision: Precision) -> List<List<Position>> {
   model.pieces(member(feature, "geometry", precision), model.read_positions)
+}
+
+// The polygons of an area's geometry, as they're written.
+pub fn polygons(feature: Feature, precision: Precision) -> List<List<Ring>> {
+  model.pieces(member(feature, "geometry", precision), model.read_rings)
 }
 
 pub fn bbox(feature: Feature, precision: Precision) -> List<F64> {

@@ -16,6 +16,9 @@ pub fn pieces<T: Owned>(geometry: Str, read_piece: fn(json.Node) -> T fails json
   document.at("coordinates").list(f: read_piece)
 }
 
+// A polygon's outline comes first, and then its holes.
+pub fn read_rings(node: json.Node) -> List<Ring> fails json.Error { node.list(f: read_positions) }
+
 pub fn read_positions(node: json.Node) -> List<Position> fails json.Error {
   node.list(f: read_position)
 }

@@ -1,6 +1,5 @@
 import mapwriter { Area, Feature, Precision, area, areas, at, route }
-import ./helpers { drawn, kinds, member, path, report }
-import ./model
+import ./helpers { drawn, kinds, path, polygons, report }
 
 const square = "0 0, 6 0, 6 6, 0 6"
 const pacific = "170 0, 190 0, 190 10, 170 10"
@@ -11,10 +10,7 @@ fn lost(outline: Str, holes: [Str] = []) -> Text { kinds(shape(outline, holes), 
 
 // How many holes each piece has.
 fn pieces(feature: Feature, precision: Precision) -> List<Int> {
-  model.pieces(
-    member(feature, "geometry", precision),
-    piece => piece.list(f: model.read_positions).size - 1,
-  )
+  polygons(feature, precision).map(rings => rings.size - 1)
 }
 
 test "a neck that closes to a point is reported" {

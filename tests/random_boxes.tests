@@ -2,8 +2,8 @@
 
 import mapwriter { Feature, Position, Precision, area, at, box }
 import random { Rng }
-import ./helpers { kinds, member, report }
-import ./model { Ring, exact, exact_turn, pairs, read_positions }
+import ./helpers { kinds, member, polygons, report }
+import ./model { Ring, exact, exact_turn, pairs }
 import ./scribbles { batch }
 
 // The sides are whole numbers of the 12th place, so the model is exact.
@@ -53,8 +53,7 @@ fn pick_sides(edit rng: Rng, precision: Precision) -> Sides {
 }
 
 fn rings(feature: Feature, precision: Precision) -> List<Ring> {
-  pieces =
-    model.pieces(member(feature, "geometry", precision), piece => piece.list(f: read_positions))
+  pieces = polygons(feature, precision)
   expect pieces.all(piece => piece.size == 1)
   pieces.join([])
 }

@@ -42,7 +42,7 @@ fn Sketch.lines_in(self, geometry: Str) -> List<List<Position>> {
   match self {
     :points(_) => model.pieces(geometry, piece => model.read_position(piece)).map(point => [point])
     :routes(_) => model.pieces(geometry, read_positions)
-    :areas(_) => model.pieces(geometry, piece => piece.list(f: read_positions)).join([])
+    :areas(_) => model.pieces(geometry, model.read_rings).join([])
   }
 }
 

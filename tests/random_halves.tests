@@ -2,8 +2,8 @@
 
 import mapwriter { Position, Precision, area, at, route }
 import random { Rng }
-import ./helpers { member, report }
-import ./model { pairs, read_positions, winding, wrapped }
+import ./helpers { lines, polygons, report }
+import ./model { pairs, winding, wrapped }
 import ./scribbles { batch }
 
 data Half { west: F64, east: F64, precision: Precision }
@@ -30,8 +30,8 @@ fn check_route(take rng: Rng) {
   Half { west, east, precision } = pick_half(edit rng)
   given: List<Position> = [at(west, 0.0), at(east, 9.0)]
   for (positions, direction) in [(given, 1), (given.reversed(), -1)] {
-    lines = model.pieces(member(route(positions), "geometry", precision), read_positions)
-    spans = lines.flat_map(pairs).map(((a, b)) => model.exact(b).0 - model.exact(a).0)
+    written = lines(route(positions), precision)
+    spans = written.flat_map(pairs).map(((a, b)) => model.exact(b).0 - model.exact(a).0)
     expect spans.all(span => 0 < span * direction <= 180_000_000_000_000)
     expect (spans.sum().abs() - 180_000_000_000_000).abs() <= 10.pow(12 - precision)
   }
@@ -52,7 +52,7 @@ fn check_stretched(take rng: Rng) {
   ]
 
   for positions in [given, given.reversed()] {
-    line = model.pieces(member(route(positions), "geometry", precision), read_positions).join([])
+    line = lines(route(positions), precision).join([])
     expect line.size == 3 and line[1].longitude == 0.0
 
     // The turn is the segment's width times how far the point is above or below it.
@@ -68,9 +68,7 @@ test "an area that's 180 degrees wide covers the half that it was given" (seed: 
 fn check_area(take rng: Rng) {
   Half { west, east, precision } = pick_half(edit rng)
   feature = area([at(west, 0.0), at(east, 0.0), at(east, 9.0), at(west, 9.0)])
-  rings = model
-    .pieces(member(feature, "geometry", precision), piece => piece.list(f: read_positions))
-    .join([])
+  rings = polygons(feature, precision).join([])
 
   // The fraction keeps these off the date line.
   expect rings.sum(ring => winding(ring, wrapped(at(west.floor() + 90.5, 4.0)))) == 1

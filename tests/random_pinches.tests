@@ -2,10 +2,9 @@
 // quarters of a degree and written in whole ones, so walking along each ring finds where it
 // touches.
 
-import mapwriter { CollapseKind, area, at }
+import mapwriter { CollapseKind, Feature, area, at }
 import random { Rng }
-import ./helpers { member, report }
-import ./model { read_positions }
+import ./helpers { polygons, report }
 import ./scribbles { batch }
 
 // In quarters of a degree from the middle of the area, which may be on the date line.
@@ -123,9 +122,9 @@ fn touch_as_given(a: [Side], b: [Side], point: Spot) -> Bool {
 fn whole(degrees: F64) -> Int { degrees.to_int() else panic("not finite") }
 
 // The written boundary as steps between points of the grid. The two sides of a cut cancel out.
-fn written_steps(geometry: Str, middle: Int) -> Set<Side> {
+fn written_steps(feature: Feature, middle: Int) -> Set<Side> {
   var steps = Set<Side>()
-  for ring in model.pieces(geometry, piece => piece.list(f: read_positions)).join([]) {
+  for ring in polygons(feature, 0).join([]) {
     corners = ring[1..].map(position => {
       (x, y) = (whole(position.longitude), whole(position.latitude))
       (4 * ((x - middle + 180).floor_mod(360) - 180), 4 * y)
@@ -163,7 +162,7 @@ fn Trial.of(take rings: List<Ring>, middle: Int) -> Trial {
     collapsed.filter(entry => entry.place.hole == Size.of(ring - 1)).map(entry => entry.kind)
   })
 
-  Trial { rings, middle, steps: written_steps(member(feature, "geometry", 0), middle), kinds }
+  Trial { rings, middle, steps: written_steps(feature, middle), kinds }
 }
 
 fn has_pinch(kinds: [CollapseKind]) -> Bool { kinds.has(:pinched) }

@@ -2,7 +2,7 @@
 
 import mapwriter { Collapse, CollapseKind, Place, Position, Precision, area, at, route }
 import random { Rng }
-import ./helpers { member, report }
+import ./helpers { lines, polygons, report }
 import ./model {
   Ring, exact, exact_turn, goes_round, merged_count, pairs, rounded, surrounds, unwrapped,
 }
@@ -36,9 +36,9 @@ fn check_route_report(take rng: Rng) {
   expect report(route(given), setting.precision).map(collapse => collapse.kind) == expected
 
   // Each position is written just where it rounds to, in order, and only a cut adds others.
-  lines = model.pieces(member(route(given), "geometry", setting.precision), model.read_positions)
-  if not lines.is_empty() {
-    expect off_date_line(lines.join([])) == off_date_line(on_grid(given, setting.precision))
+  written = lines(route(given), setting.precision)
+  if not written.is_empty() {
+    expect off_date_line(written.join([])) == off_date_line(on_grid(given, setting.precision))
   }
 }
 
@@ -116,10 +116,7 @@ fn check_area_report(take rng: Rng) {
   feature = area(outline, holes)
   precision = setting.precision
   collapsed = report(feature, precision)
-  written = model.pieces(
-    member(feature, "geometry", precision),
-    piece => piece.list(f: model.read_positions),
-  )
+  written = polygons(feature, precision)
 
   // A ring that's reported as left out has no other entry.
   var merges = List<Collapse>()

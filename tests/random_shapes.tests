@@ -1,9 +1,8 @@
 // Scribbles around the date line, checked against the model by reading the text that's written.
 
-import json
 import mapwriter { Feature, Position, Precision, Refusal, area, at, route, write }
 import random { Rng }
-import ./helpers { member, report }
+import ./helpers { lines, member, polygons, report }
 import ./model {
   Ring, bbox_holds, exact, exact_turn, goes_round, is_near, pairs, surrounds, unwrapped, winding,
 }
@@ -11,7 +10,7 @@ import ./scribbles { batch, pick_setting }
 
 pub fn expect_no_jumps(feature: Feature, precision: Precision, lines: [List<Position>]) {
   if lines.is_empty() { return }
-  bbox = json.decode<List<F64>>(member(feature, "bbox", precision))
+  bbox = helpers.bbox(feature, precision)
   for line in lines {
     expect line.size >= 2
     expect line.all(point => point.longitude.abs() <= 180.0 and bbox_holds(bbox, point))
@@ -59,10 +58,9 @@ fn check_area(take rng: Rng) {
     return
   }
 
-  geometry = member(feature, "geometry", setting.precision)
-  polygons = model.pieces(geometry, piece => piece.list(f: model.read_positions))
-  expect_no_jumps(feature, setting.precision, polygons.join([]))
-  expect_valid(polygons)
+  pieces = polygons(feature, setting.precision)
+  expect_no_jumps(feature, setting.precision, pieces.join([]))
+  expect_valid(pieces)
 
   // An edge may move by half a step each way when it's rounded, cut, untangled, and has holes
   // taken.
@@ -70,7 +68,7 @@ fn check_area(take rng: Rng) {
   for _ in 0..40 {
     given = setting.position(rng.float() * 24.0 - 12.0, rng.float() * 24.0 - 12.0)
     point = at((given.longitude + 180.0).floor_mod(360.0) - 180.0, given.latitude)
-    layers = polygons.map(polygon => polygon.sum(ring => winding(ring, point)))
+    layers = pieces.map(polygon => polygon.sum(ring => winding(ring, point)))
     expect layers.all(layer => layer == 0 or layer == 1) and layers.sum() <= 1
     if rings.any(ring => is_near(unwrapped(ring), point, tolerance)) { continue }
     is_ground = surrounds(outline, point) and not holes.any(hole => surrounds(hole, point))
@@ -78,13 +76,13 @@ fn check_area(take rng: Rng) {
   }
 
   // A ring may only be missing from the result, in whole or in part, if the report says so.
-  written = polygons.join([])
+  written = pieces.join([])
   lost = report(feature, setting.precision)
     .filter(collapse => { collapse.kind is :vanished | :flattened | :outside })
 
-  if polygons.is_empty() { expect lost.map(collapse => collapse.kind) == [:vanished] }
+  if pieces.is_empty() { expect lost.map(collapse => collapse.kind) == [:vanished] }
   for index, ring in rings {
-    if polygons.is_empty() or lost.any(collapse => (collapse.place.hole else -1) == index - 1) {
+    if pieces.is_empty() or lost.any(collapse => (collapse.place.hole else -1) == index - 1) {
       continue
     }
 
@@ -93,7 +91,8 @@ fn check_area(take rng: Rng) {
   }
 
   backward = area(outline.reversed(), holes.reversed().map(hole => hole[1..].reversed()))
-  expect member(backward, "geometry", setting.precision) == geometry
+  expect member(backward, "geometry", setting.precision)
+    == member(feature, "geometry", setting.precision)
 }
 
 // The panics that remain are about tangles. These are denser than the lattice's, and are of any
@@ -110,12 +109,9 @@ test "a dense tangle is written as valid rings" (seed: u32) {
   }))
 
   feature = area(rings[0], rings[1..])
-  polygons = model.pieces(
-    member(feature, "geometry", precision),
-    piece => piece.list(f: model.read_positions),
-  )
-  expect_no_jumps(feature, precision, polygons.join([]))
-  expect_valid(polygons)
+  pieces = polygons(feature, precision)
+  expect_no_jumps(feature, precision, pieces.join([]))
+  expect_valid(pieces)
 }
 
 // A line's corners, and the middle of each of its segments.
@@ -132,21 +128,21 @@ fn check_route(take rng: Rng) {
   setting = pick_setting(edit rng)
   given = setting.scribble(edit rng, 12)
   feature = route(given)
-  lines = model.pieces(member(feature, "geometry", setting.precision), model.read_positions)
-  expect_no_jumps(feature, setting.precision, lines)
-  expect lines.is_empty()
+  pieces = lines(feature, setting.precision)
+  expect_no_jumps(feature, setting.precision, pieces)
+  expect pieces.is_empty()
     == report(feature, setting.precision).any(collapse => collapse.kind == :vanished)
 
   // Each piece starts across the date line from where the last one ended.
-  for i in 1..lines.size {
-    start = lines[i][0]
+  for i in 1..pieces.size {
+    start = pieces[i][0]
     expect start.longitude.abs() == 180.0
-      and lines[i - 1].last() == at(-start.longitude, start.latitude)
+      and pieces[i - 1].last() == at(-start.longitude, start.latitude)
   }
 
   tolerance = 2.0.sqrt() * setting.step() + 1e-11
   path = unwrapped(given)
-  expect lines.flat_map(samples).all(point => is_near(path, point, tolerance))
-  expect lines.is_empty()
-    or samples(path).all(point => lines.any(line => is_near(line, point, tolerance)))
+  expect pieces.flat_map(samples).all(point => is_near(path, point, tolerance))
+  expect pieces.is_empty()
+    or samples(path).all(point => pieces.any(line => is_near(line, point, tolerance)))
 }

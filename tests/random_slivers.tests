@@ -3,7 +3,7 @@
 
 import mapwriter { Feature, Position, area, at }
 import random { Rng }
-import ./helpers { kinds, member }
+import ./helpers { kinds, polygons }
 import ./model { Ring }
 import ./scribbles { batch }
 
@@ -54,7 +54,6 @@ fn check_sliver(take rng: Rng) {
 }
 
 fn twice_area(feature: Feature) -> i128 {
-  pieces =
-    model.pieces(member(feature, "geometry", 0), piece => piece.list(f: model.read_positions))
-  pieces.join([]).sum(ring => model.pairs(ring).sum(((a, b)) => model.exact_turn(ring[0], a, b)))
+  rings = polygons(feature, 0).join([])
+  rings.sum(ring => model.pairs(ring).sum(((a, b)) => model.exact_turn(ring[0], a, b)))
 }
