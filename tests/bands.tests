@@ -2,13 +2,13 @@
 
 import mapwriter { Feature, area, at }
 import random { Rng }
-import ./helpers { drawn, kinds, path, report }
+import ./helpers { drawn, kinds, path, report, shape }
 import ./scribbles { batch }
 
 const fiji = "177 -21, -178 -21, -178 -12, 177 -12"
 
 fn world(holes: [Str], west: Str = "-180", east: Str = "180") -> Feature {
-  area(path("{west} -90, 0 -90, {east} -90, {east} 90, 0 90, {west} 90"), holes.map(path))
+  shape("{west} -90, 0 -90, {east} -90, {east} 90, 0 90, {west} 90", holes)
 }
 
 test "a band's ends are joined if they meet off the date line" {

@@ -1,15 +1,11 @@
 // Edges that crossed as given, and only touch once they're rounded.
 
-import mapwriter { Feature, Position, area, at }
+import mapwriter { Position, area, at }
 import math { tau }
-import ./helpers { drawn, kinds, path, report }
+import ./helpers { drawn, kinds, lost, path, report, shape }
 
 const square = "0 0, 10 0, 10 10, 0 10"
 const both = "crossed, hole 0 crossed"
-
-fn shape(outline: Str, holes: [Str] = []) -> Feature { area(path(outline), holes.map(path)) }
-
-fn lost(outline: Str, holes: [Str] = []) -> Text { kinds(shape(outline, holes), 0) }
 
 test "a ring that crossed itself is reported if it's written touching" {
   feature = shape("0 0, 2 2.1, 4 0, 4 4, 2 1.9, 0 4")

@@ -111,7 +111,7 @@ test "a bad position is refused before an earlier leg whose ends are opposite" {
 
 fn explained(reason: Reason) -> Text { "{Refusal { place: Place { feature: 3 }, reason }}" }
 
-test "each new refusal is explained" {
+test "a bad tolerance and opposite ends are each explained" {
   expect explained(:bad_tolerance)
     == "feature 3, part 0: the tolerance for great circles isn't from 0.000001 to 1 degree"
   expect explained(:opposite_ends(2))

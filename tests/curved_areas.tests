@@ -1,6 +1,8 @@
 import mapwriter { Feature, Position, Precision, Refusal, area, at, route, write }
 import random { Rng }
-import ./helpers { bbox, curved_area, curved_route, drawn, kinds, lines, path, polygons, report }
+import ./helpers {
+  bbox, curved_area, curved_route, drawn, kinds, kinds_by_ring, lines, path, polygons, report,
+}
 import ./model { Ring, goes_round, merged_count, pairs }
 import ./random_shapes { expect_no_jumps, expect_valid }
 import ./scribbles { batch, pick_setting }
@@ -103,15 +105,13 @@ fn check_area(take rng: Rng) {
   by_hand = area(filled[0], filled[1..])
   expect drawn(feature, precision) == drawn(by_hand, precision)
 
-  entries = report(feature, precision)
-  expect entries.filter(entry => entry.kind is not :merged_points(_))
+  expect report(feature, precision).filter(entry => entry.kind is not :merged_points(_))
     == report(by_hand, precision).filter(entry => entry.kind is not :merged_points(_))
 
   if polygons(feature, precision).is_empty() { return }
-  for index, ring in rings {
-    own = entries.filter(entry => (entry.place.hole else -1) == index - 1).map(entry => entry.kind)
+  for ring, own in kinds_by_ring(feature, rings.size, precision) {
     if own.any(kind => kind is :vanished | :outside) { continue }
     merged = own.sum(kind => if kind is :merged_points(count) { count } else { 0 })
-    expect merged == merged_count(ring, precision)
+    expect merged == merged_count(rings[ring], precision)
   }
 }

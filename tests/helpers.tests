@@ -1,5 +1,5 @@
 import json
-import mapwriter { Collapse, Feature, Position, Precision, area, at, route }
+import mapwriter { Collapse, CollapseKind, Feature, Position, Precision, area, at, route }
 import ./model { Ring }
 
 // Reads positions that are written as in "170 0, -170 10".
@@ -10,12 +10,15 @@ pub fn path(text: Str) -> List<Position> {
   })
 }
 
+// A straight area, whose rings are written as for `path`.
+pub fn shape(outline: Str, holes: [Str] = []) -> Feature { area(path(outline), holes.map(path)) }
+
 pub fn curved_route(positions: Str, tolerance: F64 = 0.01) -> Feature {
   route(path(positions)).with_great_circles(tolerance)
 }
 
 pub fn curved_area(outline: Str, holes: [Str] = []) -> Feature {
-  area(path(outline), holes.map(hole => path(hole))).with_great_circles(0.01)
+  shape(outline, holes).with_great_circles(0.01)
 }
 
 // One member of a feature, as it's written.
@@ -56,4 +59,19 @@ pub fn kinds(feature: Feature, precision: Precision = 6) -> Text {
       (collapse.place.hole.map(hole => "hole {hole} ") else "") + "{collapse.kind}"
     })
     .join(", ")
+}
+
+// What collapses in a straight area when it's written in whole degrees.
+pub fn lost(outline: Str, holes: [Str] = []) -> Text { kinds(shape(outline, holes), 0) }
+
+// What collapsed in each ring of a feature that's one area. The outline is first.
+pub fn kinds_by_ring(
+  feature: Feature,
+  ring_count: Size,
+  precision: Precision,
+) -> List<List<CollapseKind>> {
+  collapsed = report(feature, precision)
+  List.filled_by(ring_count, ring => {
+    collapsed.filter(entry => entry.place.hole == Size.of(ring - 1)).map(entry => entry.kind)
+  })
 }

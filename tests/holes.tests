@@ -1,12 +1,12 @@
 import mapwriter { Feature, Place, Refusal, area, write }
-import ./helpers { drawn, kinds, path }
+import ./helpers { drawn, kinds, path, shape }
 
 const west_piece = "[[170,0],[180,0],[180,9],[170,9],[170,0]]"
 const east_piece = "[[-180,0],[-170,0],[-170,9],[-180,9],[-180,0]]"
 
-fn pacific(holes: [Str]) -> Feature { area(path("170 0, -170 0, -170 9, 170 9"), holes.map(path)) }
+fn pacific(holes: [Str]) -> Feature { shape("170 0, -170 0, -170 9, 170 9", holes) }
 
-fn square(holes: [Str]) -> Feature { area(path("0 0, 9 0, 9 9, 0 9"), holes.map(path)) }
+fn square(holes: [Str]) -> Feature { shape("0 0, 9 0, 9 9, 0 9", holes) }
 
 test "a hole is clockwise, however it's given" {
   feature = square([each("1 1, 4 1, 1 4", "4 1, 1 1, 1 4, 4 1", "361 1, 364 1, 361 4")])
@@ -59,7 +59,7 @@ test "a hole that rounds to nothing is reported" {
 
 const tangle = "5 10, 4 8, 6 8"
 
-fn ten_wide(holes: [Str]) -> Feature { area(path("0 0, 10 0, 10 10, 0 10"), holes.map(path)) }
+fn ten_wide(holes: [Str]) -> Feature { shape("0 0, 10 0, 10 10, 0 10", holes) }
 
 test "so is one that closes up as its edges are bent, wherever it lies" {
   thin = each("1 1, 9 1.01, 5 1.01", "21 1, 29 1.01, 25 1.01")
@@ -120,7 +120,7 @@ test "of holes that take the same ground, the earliest is used" {
   expect kinds(twice, 1) == "hole 1 outside"
 
   holes = ["1 0, 5 0, 5 2, 1 2", "2 0, 7 0, 7 4, 2 4", "4 0, 6 0, 6 4, 4 4"]
-  overlapping = area(path("0 0, 6 0, 6 2, 0 2"), holes.map(path))
+  overlapping = shape("0 0, 6 0, 6 2, 0 2", holes)
   expect drawn(overlapping) == "Polygon [[[0,0],[1,0],[1,2],[0,2],[0,0]]]"
   expect kinds(overlapping)
     == "crossed, flattened, hole 0 crossed, hole 0 flattened, hole 1 crossed, hole 1 flattened, "

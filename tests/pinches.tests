@@ -1,12 +1,8 @@
 import mapwriter { Area, Feature, Precision, area, areas, at, route }
-import ./helpers { drawn, kinds, path, polygons, report }
+import ./helpers { drawn, kinds, lost, path, polygons, report, shape }
 
 const square = "0 0, 6 0, 6 6, 0 6"
 const pacific = "170 0, 190 0, 190 10, 170 10"
-
-fn shape(outline: Str, holes: [Str] = []) -> Feature { area(path(outline), holes.map(path)) }
-
-fn lost(outline: Str, holes: [Str] = []) -> Text { kinds(shape(outline, holes), 0) }
 
 // How many holes each piece has.
 fn pieces(feature: Feature, precision: Precision) -> List<Int> {

@@ -3,7 +3,7 @@
 
 import mapwriter { CollapseKind, area, at }
 import random { Rng }
-import ./helpers { report }
+import ./helpers { kinds_by_ring }
 import ./model { winding }
 import ./scribbles { batch }
 
@@ -57,15 +57,12 @@ fn ground_of(blocks: [Block]) -> Set<Square> {
 }
 
 // What's reported for each ring, if its corners are given a little off, around this longitude.
-fn kinds_by_ring(rings: [List<Square>], middle: Int, edit rng: Rng) -> List<List<CollapseKind>> {
+fn kinds_around(rings: [List<Square>], middle: Int, edit rng: Rng) -> List<List<CollapseKind>> {
   given = rings.map(corners => corners[1..].map(((x, y)) => {
     at(F64(middle - size / 2 + x) + 0.25 * F64(rng.below(3) - 1), F64(y))
   }))
 
-  collapsed = report(area(given[0], given[1..]), 0)
-  List.filled_by(rings.size, ring => {
-    collapsed.filter(entry => entry.place.hole == Size.of(ring - 1)).map(entry => entry.kind)
-  })
+  kinds_by_ring(area(given[0], given[1..]), rings.size, 0)
 }
 
 test "the report says what became of each ring, wherever the area is" (seed: u32) {
@@ -79,7 +76,7 @@ fn check_blocks(take rng: Rng) {
   if ground.is_empty() { return }
 
   for middle in [0, 180] {
-    for ring, kinds in kinds_by_ring(rings, middle, edit rng) {
+    for ring, kinds in kinds_around(rings, middle, edit rng) {
       block = blocks[ring]
       expect kinds.has(:vanished) == block.inside.is_empty()
       if kinds.has(:vanished) { continue }
@@ -143,7 +140,7 @@ fn check_overlaps(take rng: Rng) {
   may_be_used = Set.of(holes.filter(hole => piles.has([hole]) or blocks[hole].borders(ground)))
 
   for middle in [0, 180] {
-    kinds = kinds_by_ring(rings, middle, edit rng)
+    kinds = kinds_around(rings, middle, edit rng)
     used = holes.filter(hole => not kinds[hole].has(:outside))
     expect ground_of([blocks[0]] + used.map(hole => blocks[hole])) == ground
     expect used.all(hole => may_be_used.has(hole) or piles.any(pile => pile[0] == hole))

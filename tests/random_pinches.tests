@@ -4,7 +4,7 @@
 
 import mapwriter { CollapseKind, Feature, area, at }
 import random { Rng }
-import ./helpers { polygons, report }
+import ./helpers { kinds_by_ring, polygons }
 import ./scribbles { batch }
 
 // In quarters of a degree from the middle of the area, which may be on the date line.
@@ -157,11 +157,7 @@ fn Trial.new(take rng: Rng) -> Trial {
 fn Trial.of(take rings: List<Ring>, middle: Int) -> Trial {
   given = rings.map(ring => ring.map(((x, y)) => at(F64(middle) + F64(x) / 4.0, F64(y) / 4.0)))
   feature = area(given[0], given[1..])
-  collapsed = report(feature, 0)
-  kinds = List.filled_by(rings.size, ring => {
-    collapsed.filter(entry => entry.place.hole == Size.of(ring - 1)).map(entry => entry.kind)
-  })
-
+  kinds = kinds_by_ring(feature, rings.size, 0)
   Trial { rings, middle, steps: written_steps(feature, middle), kinds }
 }
 
