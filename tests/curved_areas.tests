@@ -1,11 +1,11 @@
-import mapwriter { Feature, Position, Precision, Refusal, area, at, route, write }
+import mapwriter { Position, Precision, Refusal, area, at, route, write }
 import random { Rng }
 import ./helpers {
   bbox, curved_area, curved_route, drawn, kinds, kinds_by_ring, lines, path, polygons, report,
 }
-import ./model { Ring, goes_round, merged_count, pairs }
-import ./random_shapes { expect_no_jumps, expect_valid }
+import ./model { goes_round, merged_count, pairs }
 import ./scribbles { batch, pick_setting }
+import ./validity { expect_no_jumps, expect_valid }
 
 const outline = "150 40, -150 40, -150 60, 150 60"
 const north_hole = "175 61, 178 61, 178 62, 175 62"

@@ -31,6 +31,12 @@ pub fn pairs(line: [Position]) -> List<(Position, Position)> {
   List.filled_by(max(line.size - 1, 0), i => (line[i], line[i + 1]))
 }
 
+// A line's corners, and the middle of each of its segments.
+pub fn samples(line: [Position]) -> List<Position> {
+  line + pairs(line)
+    .map(((a, b)) => at((a.longitude + b.longitude) / 2.0, (a.latitude + b.latitude) / 2.0))
+}
+
 // Moves each position by whole turns, until it's at most 180 degrees from the one before.
 pub fn unwrapped(line: [Position]) -> List<Position> {
   var moved = List<Position>()

@@ -1,46 +1,11 @@
 // Scribbles around the date line, checked against the model by reading the text that's written.
 
-import mapwriter { Feature, Position, Precision, Refusal, area, at, route, write }
+import mapwriter { Precision, Refusal, area, at, route, write }
 import random { Rng }
 import ./helpers { lines, member, polygons, report }
-import ./model {
-  Ring, bbox_holds, exact, exact_turn, goes_round, is_near, pairs, surrounds, unwrapped, winding,
-}
+import ./model { goes_round, is_near, samples, surrounds, unwrapped, winding }
 import ./scribbles { batch, pick_setting }
-
-pub fn expect_no_jumps(feature: Feature, precision: Precision, lines: [List<Position>]) {
-  if lines.is_empty() { return }
-  bbox = helpers.bbox(feature, precision)
-  for line in lines {
-    expect line.size >= 2
-    expect line.all(point => point.longitude.abs() <= 180.0 and bbox_holds(bbox, point))
-    expect pairs(line).all(((a, b)) => a != b and (a.longitude - b.longitude).abs() <= 180.0)
-  }
-}
-
-pub fn expect_valid(polygons: [List<Ring>]) {
-  for polygon in polygons {
-    for point in polygon[1..].flat_map(samples) {
-      expect winding(polygon[0], point) == 1 or is_near(polygon[0], point, 1e-11)
-    }
-
-    for index, ring in polygon {
-      expect ring.size >= 4 and ring.first() == ring.last()
-      expect Set.of(ring.map(exact)).size == ring.size - 1
-      expect pairs(ring).sum(((a, b)) => exact_turn(ring[0], a, b)).sign()
-        == if index == 0 { 1 } else { -1 }
-    }
-  }
-
-  edges = polygons.flat_map(polygon => polygon.flat_map(pairs))
-  for (a, b) in edges {
-    expect not edges.any(((c, d)) => {
-      (c, d) == (b, a)
-        or (exact_turn(a, b, c).sign() * exact_turn(a, b, d).sign() < 0
-          and exact_turn(c, d, a).sign() * exact_turn(c, d, b).sign() < 0)
-    })
-  }
-}
+import ./validity { expect_no_jumps, expect_valid }
 
 test "an area covers the ground that it was given" (seed: u32) {
   for rng in take batch(seed) { check_area(rng) }
@@ -112,12 +77,6 @@ test "a dense tangle is written as valid rings" (seed: u32) {
   pieces = polygons(feature, precision)
   expect_no_jumps(feature, precision, pieces.join([]))
   expect_valid(pieces)
-}
-
-// A line's corners, and the middle of each of its segments.
-fn samples(line: [Position]) -> List<Position> {
-  line + pairs(line)
-    .map(((a, b)) => at((a.longitude + b.longitude) / 2.0, (a.latitude + b.latitude) / 2.0))
 }
 
 test "a route follows the path that it was given" (seed: u32) {
