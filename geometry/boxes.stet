@@ -11,27 +11,24 @@ import ./polygons { Polygon }
 // Once they're wrapped, sides on one meridian could have all of the world between them or none of
 // it, so the longitudes as given decide.
 pub fn sides(south_west: Vertex, north_east: Vertex) -> Bounds {
-  spec is_line = is_same_meridian(south_west.given_longitude, north_east.given_longitude)
-  claim if is_line { result.west == result.east }
+  claim if is_same_meridian(south_west, north_east) { result.west == result.east }
 
   // Unless it's a full turn or its sides all but meet, it's just the corners that were given.
   claim result.south == south_west.point.y and result.north == north_east.point.y
   claim is_full_turn(south_west.given_longitude, north_east.given_longitude)
-    or is_line
+    or is_same_as_given(south_west.given_longitude, north_east.given_longitude)
     or (south_west.point.x - north_east.point.x).floor_mod(full_turn) <= slack
     or (result.west == south_west.point.x and result.east == north_east.point.x)
 
   (from, to) = (south_west.point, north_east.point)
   wrapped = Bounds { west: from.x, south: from.y, east: to.x, north: to.y }
-  (west, east) = (south_west.given_longitude, north_east.given_longitude)
-
-  // A turn or more away, the slack is also allowed once they're read, which can add most of a unit.
-  gap = (from.x - to.x).floor_mod(full_turn)
-  if is_same_meridian(west, east) or (west - east > 180.0 and gap <= slack) {
-    return Bounds { ..wrapped, east: from.x }
+  if is_same_meridian(south_west, north_east) {
+    Bounds { ..wrapped, east: from.x }
+  } else if is_full_turn(south_west.given_longitude, north_east.given_longitude) {
+    wrapped.all_round()
+  } else {
+    wrapped
   }
-
-  if is_full_turn(west, east) { wrapped.all_round() } else { wrapped }
 }
 
 // Whether east is 360 or more above west, give or take the error in floats.
@@ -39,15 +36,31 @@ fn is_full_turn(west: F64, east: F64) -> Bool {
   east > west and east - west >= 360.0 - float_error(west, east)
 }
 
+// Whether a west that's the greater number is the same meridian as east, so that the box has no
+// width and doesn't go round the world.
+fn is_same_meridian(west: Vertex, east: Vertex) -> Bool {
+  is_same_as_given(west.given_longitude, east.given_longitude) or is_same_once_read(west, east)
+}
+
 // Whether west is above east by whole turns or by none, give or take the error in floats.
-fn is_same_meridian(west: F64, east: F64) -> Bool {
+fn is_same_as_given(west: F64, east: F64) -> Bool {
   // This is NaN if the difference overflows, and then the error is far more than a turn.
   excess = (west - east).floor_mod(360.0)
   error = float_error(west, east)
   west > east and not (error < excess < 360.0 - error)
 }
 
-// It grows with their size, as when a map has been panned round the world many times.
+// Whether west is above east by one or more turns, and at most `slack` more once they're read to 13
+// places. Reading drops the later places, so this allows a little more than the error in floats.
+// For example, it takes 181.00000000000045 and -179 to be the same.
+fn is_same_once_read(west: Vertex, east: Vertex) -> Bool {
+  excess = (west.point.x - east.point.x).floor_mod(full_turn)
+
+  // With so small an excess, they're about whole turns apart, so over half a turn is at least one.
+  excess <= slack and west.given_longitude - east.given_longitude > grid.to_degrees(half_turn)
+}
+
+// The error grows with their size, as when a map has been panned round the world many times.
 fn float_error(west: F64, east: F64) -> F64 {
   grid.to_degrees(slack) + F64.epsilon() * west.abs().max_ignoring_nan(east.abs())
 }
