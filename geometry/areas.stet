@@ -10,7 +10,7 @@ import ./pinches { Fate }
 import ./polygons { Polygon }
 import ./regions { Damage, Region }
 import ./seams { Stretches }
-import ./snap
+import ./snap { HotPoints }
 import ./visits { Visits }
 
 // The first ring is the outline, and the rest are holes.
@@ -155,24 +155,26 @@ fn holes_vanished(
   hot: [Point],
   rounding: Grid,
 ) -> Set<RingId> {
-  var vanished = Set<RingId>(), suspects = List<Edge>()
+  var vanished = Set<RingId>(), suspects = Map<RingId, [Edge]>()
   for ring in 1..enclosed.size {
     if enclosed[ring].is_empty() {
       vanished.add(ring)
     } else if not hot.is_empty() and flattened.has(ring) {
-      suspects.append(enclosed[ring].map(edge => edge.with_source(Source { ring, leg: 0 })))
+      suspects[ring] = enclosed[ring]
     }
   }
 
   if suspects.is_empty() { return vanished }
 
   // A corner isn't hot if its edges cancelled out against another ring's before they were bent.
-  corners = Set.of(hot + suspects.map(edge => edge.low) + suspects.map(edge => edge.high))
-  var merged = Set<RingId>()
-  for bent in snap.fragments(suspects, corners.keys(), rounding).chunks_by(edge => edge.ring()) {
-    if bent[0].ring() is some(ring) and edges.merge(copy bent, edit merged).is_empty() {
-      vanished.add(ring)
-    }
+  var corners = Set.of(hot)
+  for _, own in suspects {
+    for edge in own { corners.extend([edge.low, edge.high]) }
+  }
+
+  stops = HotPoints(corners.keys())
+  for ring, own in suspects {
+    if edges.cancel_out(stops.fragments(own, rounding)) { vanished.add(ring) }
   }
 
   vanished

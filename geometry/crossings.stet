@@ -74,15 +74,16 @@ fn add_crossed(junction: [Pass], place: Point, edit crossed: Set<RingId>) {
 // A sweep quickly shows that legs only meet at their ends, however many there are. They're moved
 // to the middle of the map for it, and this gives up on any that are too long to fit.
 fn may_be_tangled(legs: [Leg], place: Point) -> Bool {
-  var moved = List<Edge>(), repeated = Set<RingId>()
+  var moved = List<Edge>()
   for leg in legs {
     from = Point { x: Longitude.of(leg.from.x - place.x) else return true, y: leg.from.y }
     to = Point { x: Longitude.of(leg.to.x - place.x) else return true, y: leg.to.y }
     if (to.x - from.x).abs() > half_turn { return true }
-    if from != to { moved.push(Edge(from, to).with_weight(1)) }
+    if from != to { moved.push(Edge(from, to)) }
   }
 
-  sweep.edges_below(edges.merge(moved, edit repeated)) is none
+  edges.sort(edit moved)
+  sweep.edges_below(edges.distinct(moved)) is none
 }
 
 // A leg, turned to start at the written point if it can, and the pass that it's in.

@@ -76,6 +76,24 @@ fn is_before(a: Edge, b: Edge) -> Bool {
 
 pub fn sort(edit edges: List<Edge>) { edges.sort_with(is_before) }
 
+// Groups the edges that have the same ends. They must be in sweep order.
+pub fn coinciding(edges: [Edge]) -> List<[Edge]> { edges.chunks_by(edge => (edge.low, edge.high)) }
+
+// One edge from each of those groups.
+pub fn distinct(edges: [Edge]) -> List<Edge> { coinciding(edges).map(group => group[0]) }
+
+// Whether the boundary runs back along each edge as often as it runs forward, so nothing is left.
+pub fn cancel_out(take edges: List<Edge>) -> Bool {
+  sort(edit edges)
+  coinciding(edges).all(group => total_weight(group) == 0)
+}
+
+fn total_weight(group: [Edge]) -> Weight {
+  var weight: Weight = 0
+  for edge in group { weight = plus(weight, edge.weight) }
+  weight
+}
+
 // Puts edges in sweep order, adds up those that coincide, and drops those that cancel out. A
 // sum counts as an edge of the earliest ring that runs its way, and any other edge's ring is added
 // to `flattened`.
@@ -88,8 +106,7 @@ pub fn merge(take edges: List<Edge>, edit flattened: Set<RingId>) -> List<Edge> 
 
   var merged = List<Edge>()
   for group in edges.chunks_by(edge => (edge.low, edge.high)) {
-    var weight: Weight = 0
-    for edge in group { weight = plus(weight, edge.weight) }
+    weight = total_weight(group)
     survivor = group.find_min_by(edge => (edge.weight.sign() != weight.sign(), edge.ring() else -1))
     for at, edge in group {
       if at == survivor and weight != 0 {

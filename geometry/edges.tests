@@ -1,4 +1,4 @@
-import ./samples { at, of_ring }
+import ./samples { Corner, at, loose_edges, merged, of_ring }
 
 test "edges that only touch don't cross" {
   edge = Edge(at(0, 0), at(4, 4))
@@ -33,4 +33,10 @@ test "a sum belongs to the earliest ring that runs its way" {
   ]
   expect merge(copy given[..], edit flattened) == [Edge(a, b, source: of_ring(1))]
   expect flattened == Set.of([0, 2])
+}
+
+test "edges cancel out just if merging them leaves none" (ends: List<(Corner, Corner)>) {
+  given = loose_edges(ends)
+  expect cancel_out(given) == merged(given).is_empty()
+  expect cancel_out(given + given.map(edge => edge.with_weight(-edge.weight)))
 }

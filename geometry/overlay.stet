@@ -1,7 +1,7 @@
 // Lays an area's rings over one another, to find which holes cover each part of the outline. A
 // winding number could only count them.
 
-import ./edges { Edge, RingId, Source }
+import ./edges { Edge, RingId, Source, coinciding, distinct }
 import ./grid { Grid }
 import ./regions
 import ./snap
@@ -26,7 +26,7 @@ pub fn Overlay.new(enclosed: [List<Edge>], rounding: Grid) -> Overlay {
     var crossed = Set<RingId>()
     cuts = regions.close_cuts(given).filter(edge => edge.is_on_date_line())
     hot = snap.hot_points(distinct(laid) + cuts, rounding, edit crossed)
-    laid = laid_out(snap.fragments(laid, hot, rounding))
+    laid = laid_out(snap.HotPoints(hot).fragments(laid, rounding))
     snap.edges_below(distinct(laid))
   }
 
@@ -46,10 +46,6 @@ fn laid_out(given: [Edge]) -> List<Edge> {
   edges.sort(edit laid)
   laid
 }
-
-fn coinciding(laid: [Edge]) -> List<[Edge]> { laid.chunks_by(edge => (edge.low, edge.high)) }
-
-fn distinct(laid: [Edge]) -> List<Edge> { coinciding(laid).map(group => group[0]) }
 
 // The order in which to cross the edges, given the one below each. The walk goes up over an edge,
 // then over each that has it below, and then back down.

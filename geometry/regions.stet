@@ -64,7 +64,8 @@ fn untangle(
   var untangled = edges.merge(close_cuts(given), edit damage.flattened), hot = List<Point>()
   below = sweep.edges_below(untangled) else {
     hot = snap.hot_points(untangled, rounding, edit damage.crossed)
-    untangled = edges.merge(snap.fragments(untangled, hot, rounding), edit damage.flattened)
+    untangled =
+      edges.merge(snap.HotPoints(hot).fragments(untangled, rounding), edit damage.flattened)
     snap.edges_below(untangled)
   }
 

@@ -11,11 +11,22 @@ import ./grid { Grid, Point }
 import ./strips { Stroke }
 import ./sweep
 
-// Bends each edge through the hot points that it passes.
-pub fn fragments(edges: [Edge], hot: [Point], rounding: Grid) -> List<Edge> {
-  claim if rounding.has_all(hot) { all_on_grid(result, rounding) }
+// Hot points, and a tree that finds those near an edge.
+pub type HotPoints { pub readonly points: List<Point>, tree: BoxTree }
+  claim @tree.size() == @points.size
 
-  tree = BoxTree(hot.map(point => Stroke { from: point, to: point }))
+pub fn HotPoints.new(take points: List<Point>) -> HotPoints {
+  claim result.points == points
+
+  tree = BoxTree(points.map(point => Stroke { from: point, to: point }))
+  HotPoints { points, tree }
+}
+
+// Bends each edge through the hot points that it passes.
+pub fn HotPoints.fragments(self, edges: [Edge], rounding: Grid) -> List<Edge> {
+  claim if rounding.has_all(@points) { all_on_grid(result, rounding) }
+
+  hot = @points
   margin = rounding.step / 2
 
   var pieces = List<Edge>()
@@ -23,7 +34,7 @@ pub fn fragments(edges: [Edge], hot: [Point], rounding: Grid) -> List<Edge> {
     invariant if rounding.has_all(hot) { all_on_grid(pieces, rounding) }
 
     var stops = List<Point>()
-    for index in tree.search(extent => is_near(edge, extent, margin), _ => true) {
+    for index in @tree.search(extent => is_near(edge, extent, margin), _ => true) {
       invariant every stop in stops { edge.low.x <= stop.x <= edge.high.x and hot.has(stop) }
 
       if enters_cell(edge, hot[index], margin) { stops.push(hot[index]) }

@@ -3,7 +3,7 @@ import ./samples { Corner, at, is_tangled, loose_edges, merged }
 
 fn bent(given: [Edge]) -> List<Edge> {
   var crossed = Set<RingId>()
-  fragments(given, hot_points(given, Grid(0), edit crossed), Grid(0))
+  HotPoints(hot_points(given, Grid(0), edit crossed)).fragments(given, Grid(0))
 }
 
 fn snapped(ends: [(Corner, Corner)]) -> List<Edge> { merged(bent(loose_edges(ends))) }
