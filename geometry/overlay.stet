@@ -1,11 +1,10 @@
 // Lays an area's rings over one another, to find which holes cover each part of the outline. A
 // winding number could only count them.
 
-import ./edges { Edge, RingId, Source, coinciding, distinct }
+import ./edges { Edge, RingId, coinciding, distinct }
 import ./grid { Grid }
 import ./regions
 import ./snap
-import ./sweep
 
 // The rings divide the map into faces. This is a walk that starts outside them all, and comes to
 // each face.
@@ -15,36 +14,26 @@ type Event = crosses(RingId) | arrives
 
 // `enclosed` has each ring's own boundary.
 pub fn Overlay.new(enclosed: [List<Edge>], rounding: Grid) -> Overlay {
-  var given = List<Edge>()
-  for ring, own in enclosed {
-    given.append(own.map(edge => edge.with_source(Source { ring, leg: 0 })))
-  }
-
-  // Edges don't cancel out here, since each ring has to be kept track of.
-  var laid = laid_out(given)
-  below = sweep.edges_below(distinct(laid)) else {
-    var crossed = Set<RingId>()
-    cuts = regions.close_cuts(given).filter(edge => edge.is_on_date_line())
-    hot = snap.hot_points(distinct(laid) + cuts, rounding, edit crossed)
-    laid = laid_out(snap.HotPoints(hot).fragments(laid, rounding))
-    snap.edges_below(distinct(laid))
-  }
+  // Edges that coincide don't cancel out here, since each ring has to be kept track of. So one of
+  // them is swept, but all of them are bent.
+  var laid = regions.close_cuts(enclosed.join([]))
+  edges.sort(edit laid)
+  untangled = snap.untangle(distinct(laid), rounding, (_, hot) => {
+    laid = hot.fragments(laid, rounding)
+    edges.sort(edit laid)
+    distinct(laid)
+  })
 
   groups = coinciding(laid)
   var walk = List<Event>()
-  for index in tour(below) {
+  for index in tour(untangled.below) {
+    // No face is beyond the date line.
+    if untangled.edges[index].is_on_date_line() { continue }
     for ring in groups[index].filter_map(edge => edge.ring()) { walk.push(:crosses(ring)) }
     walk.push(:arrives)
   }
 
   Overlay { walk }
-}
-
-// The edges in sweep order. Those on the date line are left out, as no face is beyond them.
-fn laid_out(given: [Edge]) -> List<Edge> {
-  var laid = given.filter(edge => not edge.is_on_date_line())
-  edges.sort(edit laid)
-  laid
 }
 
 // The order in which to cross the edges, given the one below each. The walk goes up over an edge,

@@ -3,7 +3,6 @@
 import ./edges { Edge, RingId, Weight, all_on_grid, plus }
 import ./grid { Grid, Latitude, Point, half_turn }
 import ./snap
-import ./sweep
 
 // The rings that couldn't be kept as they were.
 pub data Damage { crossed: Set<RingId> = Set(), flattened: Set<RingId> = Set() }
@@ -26,10 +25,16 @@ pub fn find(
 ) -> Region {
   claim if all_on_grid(given, rounding) { all_on_grid(result.boundary, rounding) }
 
-  (untangled, winding_above, hot) = untangle(given, rounding, edit damage)
+  merged = edges.merge(close_cuts(given), edit damage.flattened)
+  untangled = snap.untangle(merged, rounding, (tangled, hot) => {
+    edges.merge(hot.fragments(tangled, rounding), edit damage.flattened)
+  })
+
+  damage.crossed.add_all(untangled.crossed)
+  winding_above = windings_above(untangled.edges, untangled.below)
 
   var kept = List<Edge>(), turned = Set<RingId>(), has_unturned = false
-  for index, edge in untangled {
+  for index, edge in untangled.edges {
     over = winding_above[index]
     under = over - edge.weight
     if is_inside(over) != is_inside(under) {
@@ -48,34 +53,22 @@ pub fn find(
   // A ring that crosses itself at a corner or at a cut has no tangle, but only part of it is
   // turned.
   if has_unturned { damage.crossed.add_all(turned) }
-  Region { boundary: kept, hot }
+  Region { boundary: kept, hot: untangled.hot }
 }
 
-// Returns edges that meet only at their ends, in sweep order, the winding number above each, and
-// any hot points.
-fn untangle(
-  given: [Edge],
-  rounding: Grid,
-  edit damage: Damage,
-) -> (List<Edge>, List<Weight>, List<Point>) {
-  claim result.0.size == result.1.size
-  claim if all_on_grid(given, rounding) { all_on_grid(result.0, rounding) }
+// The winding number just above each edge.
+fn windings_above(edges: [Edge], below: [Size?]) -> List<Weight> {
+  proved require below.size == edges.size
+  proved require every index, under in below { (under else -1) < index }
+  claim result.size == edges.size
 
-  var untangled = edges.merge(close_cuts(given), edit damage.flattened), hot = List<Point>()
-  below = sweep.edges_below(untangled) else {
-    hot = snap.hot_points(untangled, rounding, edit damage.crossed)
-    untangled =
-      edges.merge(snap.HotPoints(hot).fragments(untangled, rounding), edit damage.flattened)
-    snap.edges_below(untangled)
+  var windings = List<Weight>()
+  for index, edge in edges {
+    under = if below[index] is some(other) { windings[other] } else { 0 }
+    windings.push(plus(under, edge.weight))
   }
 
-  var winding_above = List<Weight>()
-  for index, edge in untangled {
-    under = if below[index] is some(other) { winding_above[other] } else { 0 }
-    winding_above.push(plus(under, edge.weight))
-  }
-
-  (untangled, winding_above, hot)
+  windings
 }
 
 // How much of the boundary runs north along each side of the map.

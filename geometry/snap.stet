@@ -11,6 +11,39 @@ import ./grid { Grid, Point }
 import ./strips { Stroke }
 import ./sweep
 
+pub data Untangled {
+  // They're in sweep order, and meet only at their ends.
+  edges: List<Edge>,
+
+  // The edge that's below each one, as `sweep.edges_below` finds it.
+  below: List<Size?>,
+
+  // The points that edges were bent through, and the rings whose edges crossed. There are none
+  // unless the edges were tangled.
+  hot: List<Point> = [],
+  crossed: Set<RingId> = Set(),
+}
+
+// Sweeps edges that are in sweep order and don't coincide. If they're tangled, it snaps them and
+// sweeps again. `bend` then returns their fragments in the same form, since it's for the caller to
+// say what becomes of fragments that coincide.
+pub fn untangle(
+  take edges: List<Edge>,
+  rounding: Grid,
+  bend: fn([Edge], HotPoints) -> List<Edge>,
+) -> Untangled {
+  claim result.below.size == result.edges.size
+  claim every index, under in result.below { (under else -1) < index }
+
+  if sweep.edges_below(edges) is some(below) { return Untangled { edges, below } }
+
+  (points, crossed) = hot_points(edges, rounding)
+  hot = HotPoints(points)
+  bent = bend(edges, hot)
+  below = sweep.edges_below(bent) else panic("snap rounding leaves no tangles")
+  Untangled { edges: bent, below, hot: hot.points, crossed }
+}
+
 // Hot points, and a tree that finds those near an edge.
 pub type HotPoints { pub readonly points: List<Point>, tree: BoxTree }
   claim @tree.size() == @points.size
@@ -55,20 +88,13 @@ pub fn HotPoints.fragments(self, edges: [Edge], rounding: Grid) -> List<Edge> {
   pieces
 }
 
-// As `sweep.edges_below`, for fragments that are in sweep order and don't coincide.
-pub fn edges_below(pieces: [Edge]) -> List<Size?> {
-  claim result.size == pieces.size and every index, under in result { (under else -1) < index }
-
-  sweep.edges_below(pieces) else panic("snap rounding leaves no tangles")
-}
-
-// The rings whose edges cross are added to `crossed`.
-pub fn hot_points(edges: [Edge], rounding: Grid, edit crossed: Set<RingId>) -> List<Point> {
-  claim if all_on_grid(edges, rounding) { rounding.has_all(result) }
+// Returns the hot points, and the rings whose edges cross.
+fn hot_points(edges: [Edge], rounding: Grid) -> (List<Point>, Set<RingId>) {
+  claim if all_on_grid(edges, rounding) { rounding.has_all(result.0) }
 
   strokes = edges.map(edge => Stroke { from: edge.low, to: edge.high })
   tree = BoxTree(strokes)
-  var hot = Set<Point>()
+  var hot = Set<Point>(), crossed = Set<RingId>()
   for index, edge in edges {
     hot.extend([edge.low, edge.high])
     nearby = tree.search(extent => is_near(edge, extent, 0), strip => strip.meets(strokes[index]))
@@ -79,7 +105,7 @@ pub fn hot_points(edges: [Edge], rounding: Grid, edit crossed: Set<RingId>) -> L
     }
   }
 
-  hot.keys()
+  (hot.keys(), crossed)
 }
 
 fn crossing(edge: Edge, other: Edge) -> Point {

@@ -2,8 +2,7 @@ import ./edges { Source }
 import ./samples { Corner, at, is_tangled, loose_edges, merged }
 
 fn bent(given: [Edge]) -> List<Edge> {
-  var crossed = Set<RingId>()
-  HotPoints(hot_points(given, Grid(0), edit crossed)).fragments(given, Grid(0))
+  HotPoints(hot_points(given, Grid(0)).0).fragments(given, Grid(0))
 }
 
 fn snapped(ends: [(Corner, Corner)]) -> List<Edge> { merged(bent(loose_edges(ends))) }
