@@ -4,7 +4,8 @@
 import ./dateline { Path }
 import ./edges { Edge, RingId }
 import ./grid { Grid, Longitude, Point, half_turn }
-import ./passes { Leg, Pass }
+import ./legs { Leg, any_pair }
+import ./passes { Pass }
 import ./pinches { Fate }
 import ./seams
 import ./sweep
@@ -54,7 +55,7 @@ fn add_crossed(junction: [Pass], place: Point, edit crossed: Set<RingId>) {
   if junction.size <= few {
     for index, pass in junction {
       for other in junction[..index] {
-        if passes.any_pair(pass.legs, other.legs, (a, b) => a.crosses(b)) {
+        if any_pair(pass.legs, other.legs, (a, b) => a.crosses(b)) {
           for ring in [pass.ring, other.ring].filter_map(ring => ring) { crossed.add(ring) }
         }
       }

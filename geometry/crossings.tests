@@ -1,4 +1,4 @@
-import ./passes { Corner }
+import ./legs { Corner }
 
 type Small = Int where -4 <= it <= 4
 

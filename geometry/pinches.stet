@@ -4,6 +4,7 @@
 import ./dateline { Path }
 import ./edges { Edge, RingId }
 import ./grid { Grid, Point, half_turn }
+import ./legs { Corner, any_pair }
 import ./passes { Pass }
 import ./seams
 import ./visits { Visit, Visits, arrivals }
@@ -60,7 +61,7 @@ pub fn find(
 
   for _, edit junction in junctions {
     junction.reverse()
-    if junction.size > 1 { passes.add_pinched(junction, edit pinched) }
+    if junction.size > 1 { add_pinched(junction, edit pinched) }
   }
 
   pinched
@@ -76,4 +77,31 @@ fn closes_on_seam(sides: [(Point, Int)], hole: [Edge]) -> Bool {
   sides.any(
     ((place, side)) => (side < 0 and not east.has(place)) or (side > 0 and not west.has(place))
   )
+}
+
+// The passes through one point are in order of their rings. This adds a ring to `pinched` if
+// it has a pass that was apart from an earlier one.
+fn add_pinched(passes: [Pass], edit pinched: Set<RingId>) {
+  var uses = Map<Corner, Int>()
+  for pass in passes {
+    for leg in pass.legs {
+      if leg.to.is_here { uses.increment(leg.to) }
+    }
+  }
+
+  // Any number of rings may share a corner, so those that do aren't compared with each other.
+  var earlier = Map<Corner?, List<read Pass>>()
+  for pass in passes {
+    hub = pass.legs.filter(leg => leg.to.is_here).max_by(leg => uses.get(leg.to) else 0)?.to
+    if pass.ring is some(ring) and not pinched.has(ring) {
+      was_apart = earlier.any((corner, group) => {
+        (hub is none or corner != hub)
+          and group.any(other => not any_pair(pass.legs, other.legs, (a, b) => a.meets(b)))
+      })
+
+      if was_apart { pinched.add(ring) }
+    }
+
+    earlier.get_or_insert(hub, []).push(pass)
+  }
 }
