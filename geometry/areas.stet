@@ -9,8 +9,9 @@ import ./overlay { Overlay }
 import ./pinches { Fate }
 import ./polygons { Polygon }
 import ./regions { Damage, Region }
-import ./seams { Stretches }
+import ./seams { Seam }
 import ./snap { HotPoints }
+import ./stretches
 import ./visits { Visits }
 
 // The first ring is the outline, and the rest are holes.
@@ -63,9 +64,9 @@ fn kinds_by_ring(
   require rings.size > 0 and enclosed.size == rings.size
 
   outside = holes_outside(enclosed, boundary, vanished, rounding)
-  runs = seams.along(boundary)
+  written = stretches.along(boundary)
   for ring, path in rings {
-    if lost_along_date_line(path, runs) { damage.flattened.add(ring) }
+    if Seam(path).is_flattened(path, written) { damage.flattened.add(ring) }
   }
 
   fates: List<Fate> = List.filled_by(rings.size, ring => {
@@ -204,13 +205,4 @@ fn holes_outside(
 
   for pile in laid.piles(outside) { outside.swap_remove(pile.first) }
   outside
-}
-
-// Segments along the date line are replaced when the cuts are closed, so Damage doesn't cover them.
-fn lost_along_date_line(path: Path, written: Stretches) -> Bool {
-  // A spike or an inlet that has closed up may lie on a cut, which is written all the same.
-  if path.retraces_date_line() { return true }
-
-  seam = seams.of(path)
-  path.stretches().any(stretch => not written.covers_with(seam, stretch.south, stretch.north))
 }

@@ -7,7 +7,7 @@ import ./grid { Grid, Longitude, Point, half_turn }
 import ./legs { Leg, any_pair }
 import ./passes { Pass }
 import ./pinches { Fate }
-import ./seams
+import ./seams { Seam }
 import ./sweep
 import ./visits { Visit, Visits, arrivals }
 
@@ -36,11 +36,10 @@ pub fn find(
       own.append(visits.near(path, places.keys(), 0, rounding))
     }
 
-    // A seam bounds no ground, so anything may cross it.
-    seam = seams.of(path)
+    seam = Seam(path)
     for Visit { place, leg } in arrivals(path, own, rounding) {
       var pass = Pass(ring, path, [leg], place, rounding)
-      if seam.has(place) { pass.leave_out_date_line() }
+      seam.leave_out(edit pass)
       junctions.get_or_insert(place, []).push(pass)
     }
   }

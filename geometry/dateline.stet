@@ -43,36 +43,6 @@ pub fn Path.leg(self, index: Int) -> (Vertex, Vertex) {
   (@vertices[at], @vertices[at + 1])
 }
 
-// A segment along the date line. `half_turns` is its longitude before any wrapping.
-pub data Stretch { half_turns: Int, south: Latitude, north: Latitude, leg: Size }
-
-// They're in order from west to east, and then from south to north.
-pub fn Path.stretches(self) -> List<Stretch> {
-  var stretches = List<Stretch>(), laps = 0
-  for at, segment in @segments {
-    if at > 0 { laps += (@segments[at - 1].to.x - segment.from.x).sign() }
-    if not segment.is_on_date_line() { continue }
-    Segment { from, to, leg } = segment
-    (south, north) = (min(from.y, to.y), max(from.y, to.y))
-    stretches.push(Stretch { half_turns: 2 * laps + from.x.sign(), south, north, leg })
-  }
-
-  stretches.sort_by(stretch => (stretch.half_turns, stretch.south))
-  stretches
-}
-
-// Whether the path runs along some stretch of the date line twice. It doesn't count if the path has
-// gone round the world in between, as the two ends of a band around it are both written.
-pub fn Path.retraces_date_line(self) -> Bool {
-  stretches = @stretches()
-  for at in 1..stretches.size {
-    (previous, next) = (stretches[at - 1], stretches[at])
-    if next.half_turns == previous.half_turns and next.south < previous.north { return true }
-  }
-
-  false
-}
-
 // Floats that are 180 degrees apart can print as a little more or less, as 170.6 and 170.6 - 180.0
 // do. So a span counts as 180 if it's within this many units, which is under half the finest step.
 pub const slack = 4

@@ -1,13 +1,13 @@
 // What an area's rings were like near one written point, before they were rounded.
 
-import ./dateline { Path, slack }
+import ./dateline { Path }
 import ./edges { RingId }
-import ./grid { Grid, Point, full_turn, half_turn, quarter_turn }
+import ./grid { Grid, Point, full_turn, half_turn }
 import ./legs { Corner, Leg }
 
 // The legs that a ring follows as it comes to the point and leaves it again. `ring` is none if
 // it's one that can't be pinched.
-pub type Pass { pub readonly ring: RingId?, pub readonly legs: List<Leg> }
+pub data Pass { ring: RingId?, place: Point, legs: List<Leg> }
 
 // Follows the ring from each leg that arrives at the place to the one that leaves, which may be the
 // same one.
@@ -21,7 +21,7 @@ pub fn Pass.new(ring: RingId?, path: Path, arrivals: [Size], place: Point, round
     }
   }
 
-  Pass { ring, legs }
+  Pass { ring, place, legs }
 }
 
 // Goes back from a leg that's written at the place, to the one by which its ring arrived there.
@@ -54,20 +54,4 @@ fn leg_near(path: Path, index: Int, place: Point, rounding: Grid) -> Leg {
       is_here: rounding.round(to.point).on_globe() == place,
     },
   }
-}
-
-// For a pass through a place on the date line, this is -1 if it kept west of the line as given, 1
-// if it kept east, and 0 if there was no gap between them.
-pub fn Pass.side_of_date_line(self) -> Int {
-  claim -1 <= result <= 1
-
-  south = Corner { x: half_turn, y: -quarter_turn, is_here: false }
-  date_line = Leg { from: south, to: Corner { ..south, y: quarter_turn } }
-  if @legs.any(leg => leg.meets(date_line)) { return 0 }
-  if @legs.any(leg => leg.from.x + leg.to.x < full_turn) { -1 } else { 1 }
-}
-
-// For a pass through a place on the date line, this drops the legs that run along it.
-pub fn Pass.leave_out_date_line(edit self) {
-  @legs.retain(leg => [leg.from, leg.to].any(corner => (corner.x - half_turn).abs() > slack))
 }

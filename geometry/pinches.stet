@@ -3,10 +3,10 @@
 
 import ./dateline { Path }
 import ./edges { Edge, RingId }
-import ./grid { Grid, Point, half_turn }
+import ./grid { Grid, Point }
 import ./legs { Corner, any_pair }
 import ./passes { Pass }
-import ./seams
+import ./seams { Seam }
 import ./visits { Visit, Visits, arrivals }
 
 // What became of a ring. Only a whole one can be pinched, but it may touch one that was redrawn.
@@ -22,7 +22,7 @@ pub fn find(
 ) -> Set<RingId> {
   require rings.size > 0 and enclosed.size == rings.size and fates.size == rings.size
 
-  seam = seams.of(rings[0])
+  seam = Seam(rings[0])
 
   // This goes backward, so that a redrawn ring is only looked at where a later one touches it.
   var junctions = Map<Point, List<Pass>>(), pinched = Set<RingId>()
@@ -32,15 +32,17 @@ pub fn find(
         var along = visited.along_date_line(path, enclosed[ring])
         if ring == 0 { along.retain(visit => not seam.surrounds(visit.place)) }
 
-        var at_seam = List<(Point, Int)>()
+        var at_seam = List<Pass>()
         for Visit { place, leg } in arrivals(path, visited.written(ring) + along, rounding) {
           pass = Pass(ring, path, [leg], place, rounding)
-          if seam.surrounds(place) { at_seam.push((place, pass.side_of_date_line())) }
+          if seam.surrounds(place) { at_seam.push(pass) }
           junctions.get_or_insert(place, []).push(pass)
         }
 
         hole: [Edge] = if ring == 0 { [] } else { enclosed[ring] }
-        if fates[0] is :whole and closes_on_seam(at_seam, hole) { pinched.add(ring) }
+        if fates[0] is :whole and not at_seam.is_empty() and seams.is_pinched(at_seam, hole) {
+          pinched.add(ring)
+        }
       }
       :redrawn => {
         var places = visited.places(ring, enclosed[ring])
@@ -65,18 +67,6 @@ pub fn find(
   }
 
   pinched
-}
-
-// Whether a ring that's written at these places on the outline's seam was apart from it, given the
-// side that it kept to at each. There was no gap if a hole takes the ground across the seam too.
-fn closes_on_seam(sides: [(Point, Int)], hole: [Edge]) -> Bool {
-  if sides.is_empty() { return false }
-
-  west = seams.along(hole.filter(edge => edge.low.x == half_turn))
-  east = seams.along(hole.filter(edge => edge.high.x == -half_turn))
-  sides.any(
-    ((place, side)) => (side < 0 and not east.has(place)) or (side > 0 and not west.has(place))
-  )
 }
 
 // The passes through one point are in order of their rings. This adds a ring to `pinched` if

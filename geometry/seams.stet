@@ -1,93 +1,105 @@
-// Stretches of the date line. A seam is one where the two ends of a band around the world meet as
-// given. It's written on both sides of the map, but like a cut, it bounds no ground.
+// A ring's seam is where it runs along the date line twice as given, as it does where the two ends
+// of a band round the world meet. That's written on both sides of the map, but like a cut, it
+// bounds no ground. This file has all that a seam means for the report:
+//
+// - A band loses nothing if some of its seam isn't written. See `Seam.is_flattened`.
+// - Anything may cross a seam. See `Seam.leave_out`.
+// - A pinch against the outline's seam has its own rule. See `Seam.surrounds` and `is_pinched`.
 
-import ./dateline { Path, Vertex, slack }
+import ./dateline { Path, Segment, Vertex, slack }
 import ./edges { Edge }
-import ./grid { Latitude, Point, full_turn, half_turn }
+import ./grid { Point, full_turn, half_turn, quarter_turn }
+import ./legs { Corner, Leg }
+import ./passes { Pass }
+import ./stretches { Stretch, Stretches }
 
-data Run { south: Latitude, north: Latitude }
+// Its latitudes are rounded. Most rings have an empty one.
+pub type Seam { shared: Stretches = Stretches() }
 
-// The runs are apart, and in order from south to north.
-pub type Stretches { runs: List<Run> = [] }
+pub fn Seam.new(path: Path) -> Seam {
+  by_longitude = date_line_segments(path)
+  if path.vertices.size < 2 or by_longitude.is_empty() { return Seam {} }
 
-fn joined(take given: List<Run>) -> Stretches {
-  given.sort_by(run => run.south)
+  longitudes = by_longitude.keys()
+  (west, east) = (longitudes.min(), longitudes.max())
 
-  var runs = List<Run>()
-  for next in given {
-    if edit runs.last() is some(run) and next.south <= run.north {
-      run.north = max(run.north, next.north)
-    } else {
-      runs.push(next)
+  var ends = List<Stretch>()
+  for longitude, segments in by_longitude {
+    outward = Int(longitude == east) - Int(longitude == west)
+    for segment in segments {
+      (from, to) = path.leg(segment.leg)
+      if reaches_date_line(from, outward) and reaches_date_line(to, outward) {
+        ends.push(stretch_of(segment))
+      }
     }
   }
 
-  Stretches { runs }
+  Seam { shared: stretches.overlaps(ends) }
 }
 
-// Where any of the edges run along the date line, on either side of the map.
-pub fn along(boundary: [Edge]) -> Stretches {
-  joined(boundary
-    .filter(edge => edge.is_on_date_line())
-    .map(edge => Run { south: edge.low.y, north: edge.high.y }))
-}
-
-// A ring's seams, with their latitudes rounded.
-pub fn of(path: Path) -> Stretches {
-  var ends = path.stretches()
-  if path.vertices.size < 2 or ends.is_empty() { return Stretches {} }
-
-  (west, east) = (ends[0].half_turns, ends[ends.size - 1].half_turns)
-  ends.retain(end => {
-    outward = Int(end.half_turns == east) - Int(end.half_turns == west)
-    (from, to) = path.leg(end.leg)
-    reaches_date_line(from, outward) and reaches_date_line(to, outward)
-  })
-
-  ends.sort_by(end => end.south)
-
-  var shared = List<Run>(), reached = -half_turn
-  for end in ends {
-    if end.south < reached {
-      shared.push(Run { south: end.south, north: min(end.north, reached) })
+// A ring's segments along the date line, by their longitude before any wrapping, in half turns. So
+// the two ends of a band are kept apart.
+fn date_line_segments(path: Path) -> Map<Int, List<Segment>> {
+  var by_longitude = Map<Int, List<Segment>>(), laps = 0
+  for at, segment in path.segments {
+    if at > 0 { laps += (path.segments[at - 1].to.x - segment.from.x).sign() }
+    if segment.is_on_date_line() {
+      by_longitude.get_or_insert(2 * laps + segment.from.x.sign(), []).push(segment)
     }
-
-    reached = max(reached, end.north)
   }
 
-  joined(shared)
+  by_longitude
 }
+
+fn stretch_of(segment: Segment) -> Stretch { Stretch(segment.from, segment.to) }
 
 // The error in floats may take an end past the date line, but any gap that it leaves is a gap.
+// `outward` is the sign of the way past it, and is 0 unless this is the west or the east end.
 fn reaches_date_line(vertex: Vertex, outward: Int) -> Bool {
   east = vertex.point.x.floor_mod(full_turn) - half_turn
   east == 0 or (east.abs() <= slack and east.sign() == outward)
 }
 
-fn Stretches.run_at(self, y: Latitude) -> Run? {
-  run = try @runs.get(@runs.partition_point(other => other.north < y))
-  if run.south <= y { run } else { none }
+// Whether the ring with this seam lost anything along the date line, given the stretches that are
+// written. Its segments there are replaced when cuts are closed, so `regions` can't tell.
+pub fn Seam.is_flattened(self, path: Path, written: Stretches) -> Bool {
+  date_line_segments(path).any((_, segments) => {
+    // A spike or an inlet that has closed up may lie on a cut, which is written all the same.
+    own = segments.map(stretch_of)
+    own.any(stretch => not written.covers_with(@shared, stretch))
+      or not stretches.overlaps(own).is_empty()
+  })
 }
 
-pub fn Stretches.has(self, place: Point) -> Bool {
-  place.x.abs() == half_turn and @run_at(place.y) is not none
+// Drops the legs that run along the seam from a pass by its own ring, so that nothing crosses them.
+pub fn Seam.leave_out(self, edit pass: Pass) {
+  if not @shared.has(pass.place) { return }
+  pass.legs.retain(leg => [leg.from, leg.to].any(corner => (corner.x - half_turn).abs() > slack))
 }
 
-// As `has`, but not at the end of a stretch.
-pub fn Stretches.surrounds(self, place: Point) -> Bool {
-  place.x.abs() == half_turn and @run_at(place.y) is some(run) and run.south < place.y < run.north
+// Whether a place is on the seam, and isn't at an end of it. There, the outline's segments along
+// the date line aren't a boundary to be apart from, and `is_pinched` decides instead.
+pub fn Seam.surrounds(self, place: Point) -> Bool { @shared.surrounds(place) }
+
+// Whether a ring is pinched against the outline's seam, given its passes through places that the
+// seam surrounds. `hole` is its own boundary, and is empty if it's the outline. It's pinched where
+// it kept to one side as given, unless it takes the ground on the other side too.
+pub fn is_pinched(passes: [Pass], hole: [Edge]) -> Bool {
+  taken_west = stretches.along(hole.filter(edge => edge.low.x == half_turn))
+  taken_east = stretches.along(hole.filter(edge => edge.high.x == -half_turn))
+  passes.any(pass => match side_of_date_line(pass) {
+    :west => not taken_east.has(pass.place)
+    :east => not taken_west.has(pass.place)
+    :touching => false
+  })
 }
 
-// Whether all of the latitudes from south to north are in one set of stretches or the other.
-pub fn Stretches.covers_with(self, other: Stretches, south: Latitude, north: Latitude) -> Bool {
-  var y = south
-  while y < north {
-    decreases north - y
+type Side = west | east | touching
 
-    next = max(@run_at(y)?.north else y, other.run_at(y)?.north else y)
-    if next <= y { return false }
-    y = next
-  }
-
-  true
+// Where a pass through a place on the date line was, as given.
+fn side_of_date_line(pass: Pass) -> Side {
+  south = Corner { x: half_turn, y: -quarter_turn, is_here: false }
+  date_line = Leg { from: south, to: Corner { ..south, y: quarter_turn } }
+  if pass.legs.any(leg => leg.meets(date_line)) { return :touching }
+  if pass.legs.any(leg => leg.from.x + leg.to.x < full_turn) { :west } else { :east }
 }
