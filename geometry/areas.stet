@@ -114,19 +114,20 @@ fn take_holes(
   }
 
   // A hole has closed up onto a later one's edge, and taken it over by being the earlier. So the
-  // same edges are subtracted again, with those of such holes numbered after all of the rings.
+  // same edges are subtracted again, with such holes coming last.
   damage = before
-  last = Source { ring: enclosed.size, leg: 0 }
-  holes = enclosed[1..].map(own => own.map(edge => {
-    if edge.ring() is some(ring) and vanished.has(ring) { edge.with_source(last) } else { edge }
-  }))
-
-  (subtract(enclosed[0], holes, rounding, edit damage).boundary, vanished)
+  (subtract(enclosed[0], enclosed[1..], rounding, edit damage, last: vanished).boundary, vanished)
 }
 
 // Everything has been cut by now, so a hole that crosses the date line becomes a notch in each
 // piece.
-fn subtract(outline: [Edge], holes: [List<Edge>], rounding: Grid, edit damage: Damage) -> Region {
+fn subtract(
+  outline: [Edge],
+  holes: [List<Edge>],
+  rounding: Grid,
+  edit damage: Damage,
+  last: Set<RingId> = Set(),
+) -> Region {
   claim if edges.all_on_grid(outline, rounding)
       and every hole in holes { edges.all_on_grid(hole, rounding) } {
     edges.all_on_grid(result.boundary, rounding)
@@ -134,7 +135,7 @@ fn subtract(outline: [Edge], holes: [List<Edge>], rounding: Grid, edit damage: D
 
   if holes.is_empty() { return Region { boundary: copy outline } }
   reversed = holes.flat_map(hole => hole.map(edge => edge.with_weight(-edge.weight)))
-  regions.find(outline + reversed, winding => winding > 0, rounding, edit damage)
+  regions.find(outline + reversed, winding => winding > 0, rounding, edit damage, last)
 }
 
 // The boundary of everything that a ring goes around, in either direction.

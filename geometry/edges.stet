@@ -48,8 +48,6 @@ pub fn Edge.ring(self) -> RingId? { @source?.ring }
 
 pub fn Edge.with_weight(self, weight: Weight) -> Edge { Edge { ..self, weight } }
 
-pub fn Edge.with_source(self, source: Source) -> Edge { Edge { ..self, source } }
-
 pub fn Edge.is_on_date_line(self) -> Bool { @low.x == half_turn or @high.x == -half_turn }
 
 // Positive if the point is to the left of the line from `from` to `to`, and 0 if it's on it.
@@ -94,10 +92,14 @@ fn total_weight(group: [Edge]) -> Weight {
   weight
 }
 
-// Puts edges in sweep order, adds up those that coincide, and drops those that cancel out. A
-// sum counts as an edge of the earliest ring that runs its way, and any other edge's ring is added
-// to `flattened`.
-pub fn merge(take edges: List<Edge>, edit flattened: Set<RingId>) -> List<Edge> {
+// Puts edges in sweep order, adds up those that coincide, and drops those that cancel out. A sum
+// counts as an edge of the earliest ring that runs its way, and any other edge's ring is added to
+// `flattened`. The rings in `last` count as later than all of the others.
+pub fn merge(
+  take edges: List<Edge>,
+  edit flattened: Set<RingId>,
+  last: Set<RingId> = Set(),
+) -> List<Edge> {
   claim every rounding: Grid {
     if all_on_grid(old edges, rounding) { all_on_grid(result, rounding) }
   }
@@ -107,7 +109,11 @@ pub fn merge(take edges: List<Edge>, edit flattened: Set<RingId>) -> List<Edge> 
   var merged = List<Edge>()
   for group in edges.chunks_by(edge => (edge.low, edge.high)) {
     weight = total_weight(group)
-    survivor = group.find_min_by(edge => (edge.weight.sign() != weight.sign(), edge.ring() else -1))
+    survivor = group.find_min_by(edge => {
+      is_last = edge.ring() is some(ring) and last.has(ring)
+      (edge.weight.sign() != weight.sign(), is_last, edge.ring() else -1)
+    })
+
     for at, edge in group {
       if at == survivor and weight != 0 {
         merged.push(edge.with_weight(weight))

@@ -35,6 +35,14 @@ test "a sum belongs to the earliest ring that runs its way" {
   expect flattened == Set.of([0, 2])
 }
 
+test "a ring that's to come last gives way to a later one" {
+  (a, b) = (at(0, 0), at(1, 0))
+  var flattened = Set<RingId>()
+  given = [Edge(a, b, source: of_ring(1)), Edge(a, b, source: of_ring(2))]
+  expect merge(copy given[..], edit flattened, last: Set.of([1])) == [Edge(a, b, 2, of_ring(2))]
+  expect flattened == Set.of([1])
+}
+
 test "edges cancel out just if merging them leaves none" (ends: List<(Corner, Corner)>) {
   given = loose_edges(ends)
   expect cancel_out(given) == merged(given).is_empty()

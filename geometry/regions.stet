@@ -16,18 +16,20 @@ pub data Region {
   hot: List<Point> = [],
 }
 
-// The ground whose winding number passes `is_inside`. No ring may encircle a pole.
+// The ground whose winding number passes `is_inside`. No ring may encircle a pole. An edge that
+// rings share counts as the earliest one's, and those in `last` count as later than the others.
 pub fn find(
   given: [Edge],
   is_inside: fn(Int) -> Bool,
   rounding: Grid,
   edit damage: Damage,
+  last: Set<RingId> = Set(),
 ) -> Region {
   claim if all_on_grid(given, rounding) { all_on_grid(result.boundary, rounding) }
 
-  merged = edges.merge(close_cuts(given), edit damage.flattened)
+  merged = edges.merge(close_cuts(given), edit damage.flattened, last)
   untangled = snap.untangle(merged, rounding, (tangled, hot) => {
-    edges.merge(hot.fragments(tangled, rounding), edit damage.flattened)
+    edges.merge(hot.fragments(tangled, rounding), edit damage.flattened, last)
   })
 
   damage.crossed.add_all(untangled.crossed)
