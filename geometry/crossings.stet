@@ -1,36 +1,26 @@
 // Finds the rings whose legs crossed as given, and are written touching. Rounding has undone such a
 // crossing before the edges are untangled, so nothing else comes upon it.
 
-import ./dateline { Path }
 import ./edges { Edge, RingId }
 import ./grid { Grid, Longitude, Point, half_turn }
 import ./legs { Leg, any_pair }
 import ./passes { Pass }
-import ./pinches { Fate }
+import ./rings { AreaRing }
 import ./seams { Seam }
 import ./sweep
 import ./visits { Visit, Visits, arrivals }
 
-// Adds them to `crossed`. `enclosed` has each ring's own boundary, and `visited` is for the area's.
-pub fn find(
-  rings: [Path],
-  enclosed: [List<Edge>],
-  visited: Visits,
-  fates: [Fate],
-  rounding: Grid,
-  edit crossed: Set<RingId>,
-) {
-  require enclosed.size == rings.size and fates.size == rings.size
-
+// The result also has the rings that were redrawn because they crossed.
+pub fn find(rings: [AreaRing], visited: Visits, rounding: Grid) -> Set<RingId> {
   var junctions = Map<Point, List<Pass>>()
-  for ring, path in rings {
-    if fates[ring] is :left_out { continue }
-    var own = visited.written(ring) + visited.along_date_line(path, enclosed[ring])
+  for AreaRing { id: ring, path, enclosed, fate } in rings {
+    if fate is :vanished | :outside { continue }
+    var own = visited.written(ring) + visited.along_date_line(path, enclosed)
 
     // A redrawn ring may come to a place twice and be written there once. And where its legs have
     // fallen together, the edge that's written names just one of them.
-    if fates[ring] is :redrawn {
-      var places = visited.places(ring, enclosed[ring])
+    if fate is :redrawn(_) {
+      var places = visited.places(ring, enclosed)
       places.retain(place => visited.is_touch(place))
       own.retain(visit => places.has(visit.place))
       own.append(visits.near(path, places.keys(), 0, rounding))
@@ -44,7 +34,13 @@ pub fn find(
     }
   }
 
+  var crossed = Set<RingId>()
+  for ring in rings {
+    if ring.fate.is_crossed() { crossed.add(ring.id) }
+  }
+
   for place, junction in junctions { add_crossed(junction, place, edit crossed) }
+  crossed
 }
 
 const few = 8

@@ -1,9 +1,10 @@
 // Lays an area's rings over one another, to find which holes cover each part of the outline. A
 // winding number could only count them.
 
-import ./edges { Edge, RingId, coinciding, distinct }
+import ./edges { RingId, coinciding, distinct }
 import ./grid { Grid }
 import ./regions
+import ./rings { AreaRing }
 import ./snap
 
 // The rings divide the map into faces. This is a walk that starts outside them all, and comes to
@@ -12,11 +13,10 @@ pub type Overlay { walk: List<Event> }
 
 type Event = crosses(RingId) | arrives
 
-// `enclosed` has each ring's own boundary.
-pub fn Overlay.new(enclosed: [List<Edge>], rounding: Grid) -> Overlay {
+pub fn Overlay.new(rings: [AreaRing], rounding: Grid) -> Overlay {
   // Edges that coincide don't cancel out here, since each ring has to be kept track of. So one of
   // them is swept, but all of them are bent.
-  var laid = regions.close_cuts(enclosed.join([]))
+  var laid = regions.close_cuts(rings.flat_map(ring => ring.enclosed))
   edges.sort(edit laid)
   untangled = snap.untangle(distinct(laid), rounding, (_, hot) => {
     laid = hot.fragments(laid, rounding)

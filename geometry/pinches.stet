@@ -1,35 +1,26 @@
 // Finds the rings that are written touching themselves or an earlier ring, where they were apart as
 // given.
 
-import ./dateline { Path }
 import ./edges { Edge, RingId }
 import ./grid { Grid, Point }
 import ./legs { Corner, any_pair }
 import ./passes { Pass }
+import ./rings { AreaRing }
 import ./seams { Seam }
 import ./visits { Visit, Visits, arrivals }
 
-// What became of a ring. Only a whole one can be pinched, but it may touch one that was redrawn.
-pub type Fate = whole | redrawn | left_out
+// Only a whole ring can be pinched, but it may touch one that was redrawn.
+pub fn find(rings: [AreaRing], visited: Visits, rounding: Grid) -> Set<RingId> {
+  require rings.size > 0
 
-// `enclosed` has each ring's own boundary, and `visited` is for the area's.
-pub fn find(
-  rings: [Path],
-  enclosed: [List<Edge>],
-  visited: Visits,
-  fates: [Fate],
-  rounding: Grid,
-) -> Set<RingId> {
-  require rings.size > 0 and enclosed.size == rings.size and fates.size == rings.size
-
-  seam = Seam(rings[0])
+  seam = Seam(rings[0].path)
 
   // This goes backward, so that a redrawn ring is only looked at where a later one touches it.
   var junctions = Map<Point, List<Pass>>(), pinched = Set<RingId>()
-  for ring, path in reverse rings {
-    match fates[ring] {
+  for AreaRing { id: ring, path, enclosed, fate } in reverse rings {
+    match fate {
       :whole => {
-        var along = visited.along_date_line(path, enclosed[ring])
+        var along = visited.along_date_line(path, enclosed)
         if ring == 0 { along.retain(visit => not seam.surrounds(visit.place)) }
 
         var at_seam = List<Pass>()
@@ -39,13 +30,13 @@ pub fn find(
           junctions.get_or_insert(place, []).push(pass)
         }
 
-        hole: [Edge] = if ring == 0 { [] } else { enclosed[ring] }
-        if fates[0] is :whole and not at_seam.is_empty() and seams.is_pinched(at_seam, hole) {
+        hole: [Edge] = if ring == 0 { [] } else { enclosed }
+        if rings[0].fate is :whole and not at_seam.is_empty() and seams.is_pinched(at_seam, hole) {
           pinched.add(ring)
         }
       }
-      :redrawn => {
-        var places = visited.places(ring, enclosed[ring])
+      :redrawn(_) => {
+        var places = visited.places(ring, enclosed)
         places.retain(place => junctions.has(place))
 
         // Any of its legs that come near may be part of what's written, so they make one pass.
@@ -57,7 +48,7 @@ pub fn find(
           junctions.get_or_insert(place, []).push(pass)
         }
       }
-      :left_out => {}
+      :vanished | :outside => {}
     }
   }
 

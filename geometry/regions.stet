@@ -4,16 +4,34 @@ import ./edges { Edge, RingId, Weight, all_on_grid, plus }
 import ./grid { Grid, Latitude, Point, half_turn }
 import ./snap
 
-// The rings that couldn't be kept as they were.
-pub data Damage { crossed: Set<RingId> = Set(), flattened: Set<RingId> = Set() }
-
-pub data Region {
+pub type Region {
   // In sweep order. The edges meet only at their ends, and have a weight of 1 if the inside is
   // above them, or else -1.
-  boundary: List<Edge>,
+  pub boundary: List<Edge>,
 
   // The points that edges were bent through. There are none unless they were tangled.
-  hot: List<Point> = [],
+  pub readonly hot: List<Point> = [],
+
+  // The rings that couldn't be kept as they were.
+  crossed: Set<RingId> = Set(),
+  flattened: Set<RingId> = Set(),
+}
+
+// The ground inside a boundary that's already untangled.
+pub fn Region.new(take boundary: List<Edge>) -> Region { Region { boundary } }
+
+// Why a ring had to be redrawn.
+pub data Damage { is_crossed: Bool = false, is_flattened: Bool = false }
+
+pub fn Damage.union(self, other: Damage) -> Damage {
+  Damage {
+    is_crossed: @is_crossed or other.is_crossed,
+    is_flattened: @is_flattened or other.is_flattened,
+  }
+}
+
+pub fn Region.damage(self, ring: RingId) -> Damage {
+  Damage { is_crossed: @crossed.has(ring), is_flattened: @flattened.has(ring) }
 }
 
 // The ground whose winding number passes `is_inside`. No ring may encircle a pole. An edge that
@@ -22,17 +40,16 @@ pub fn find(
   given: [Edge],
   is_inside: fn(Int) -> Bool,
   rounding: Grid,
-  edit damage: Damage,
   last: Set<RingId> = Set(),
 ) -> Region {
   claim if all_on_grid(given, rounding) { all_on_grid(result.boundary, rounding) }
 
-  merged = edges.merge(close_cuts(given), edit damage.flattened, last)
+  var flattened = Set<RingId>()
+  merged = edges.merge(close_cuts(given), edit flattened, last)
   untangled = snap.untangle(merged, rounding, (tangled, hot) => {
-    edges.merge(hot.fragments(tangled, rounding), edit damage.flattened, last)
+    edges.merge(hot.fragments(tangled, rounding), edit flattened, last)
   })
 
-  damage.crossed.add_all(untangled.crossed)
   winding_above = windings_above(untangled.edges, untangled.below)
 
   var kept = List<Edge>(), turned = Set<RingId>(), has_unturned = false
@@ -48,14 +65,15 @@ pub fn find(
         turned.add(ring)
       }
     } else if edge.ring() is some(ring) {
-      damage.flattened.add(ring)
+      flattened.add(ring)
     }
   }
 
   // A ring that crosses itself at a corner or at a cut has no tangle, but only part of it is
   // turned.
-  if has_unturned { damage.crossed.add_all(turned) }
-  Region { boundary: kept, hot: untangled.hot }
+  var crossed = untangled.crossed
+  if has_unturned { crossed.add_all(turned) }
+  Region { boundary: kept, hot: untangled.hot, crossed, flattened }
 }
 
 // The winding number just above each edge.

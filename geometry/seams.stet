@@ -2,7 +2,7 @@
 // of a band round the world meet. That's written on both sides of the map, but like a cut, it
 // bounds no ground. This file has all that a seam means for the report:
 //
-// - A band loses nothing if some of its seam isn't written. See `Seam.is_flattened`.
+// - A band loses nothing if some of its seam isn't written. See `is_flattened`.
 // - Anything may cross a seam. See `Seam.leave_out`.
 // - A pinch against the outline's seam has its own rule. See `Seam.surrounds` and `is_pinched`.
 
@@ -60,13 +60,14 @@ fn reaches_date_line(vertex: Vertex, outward: Int) -> Bool {
   east == 0 or (east.abs() <= slack and east.sign() == outward)
 }
 
-// Whether the ring with this seam lost anything along the date line, given the stretches that are
+// Whether a ring lost anything along the date line, given the stretches that are
 // written. Its segments there are replaced when cuts are closed, so `regions` can't tell.
-pub fn Seam.is_flattened(self, path: Path, written: Stretches) -> Bool {
+pub fn is_flattened(path: Path, written: Stretches) -> Bool {
+  seam = Seam(path)
   date_line_segments(path).any((_, segments) => {
     // A spike or an inlet that has closed up may lie on a cut, which is written all the same.
     own = segments.map(stretch_of)
-    own.any(stretch => not written.covers_with(@shared, stretch))
+    own.any(stretch => not written.covers_with(seam.shared, stretch))
       or not stretches.overlaps(own).is_empty()
   })
 }
