@@ -2,44 +2,23 @@
 // crossing before the edges are untangled, so nothing else comes upon it.
 
 import ./edges { Edge, RingId }
-import ./grid { Grid, Longitude, Point, half_turn }
+import ./grid { Longitude, Point, half_turn }
+import ./junctions { Survey }
 import ./legs { Leg, any_pair }
 import ./passes { Pass }
-import ./rings { AreaRing }
-import ./seams { Seam }
 import ./sweep
-import ./visits { Visit, Visits, arrivals }
 
-// The result also has the rings that were redrawn because they crossed.
-pub fn find(rings: [AreaRing], visited: Visits, rounding: Grid) -> Set<RingId> {
-  var junctions = Map<Point, List<Pass>>()
-  for AreaRing { id: ring, path, enclosed, fate } in rings {
-    if fate is :vanished | :outside { continue }
-    var own = visited.written(ring) + visited.along_date_line(path, enclosed)
-
-    // A redrawn ring may come to a place twice and be written there once. And where its legs have
-    // fallen together, the edge that's written names just one of them.
-    if fate is :redrawn(_) {
-      var places = visited.places(ring, enclosed)
-      places.retain(place => visited.is_touch(place))
-      own.retain(visit => places.has(visit.place))
-      own.append(visits.near(path, places.keys(), 0, rounding))
-    }
-
-    seam = Seam(path)
-    for Visit { place, leg } in arrivals(path, own, rounding) {
-      var pass = Pass(ring, path, [leg], place, rounding)
-      seam.leave_out(edit pass)
-      junctions.get_or_insert(place, []).push(pass)
-    }
-  }
-
+// The result also has the rings that were redrawn because they crossed, which needn't be searched.
+pub fn find(survey: Survey) -> Set<RingId> {
   var crossed = Set<RingId>()
-  for ring in rings {
+  for ring in survey.rings {
     if ring.fate.is_crossed() { crossed.add(ring.id) }
   }
 
-  for place, junction in junctions { add_crossed(junction, place, edit crossed) }
+  for place, junction in survey.junctions_for_crossings() {
+    if junction.size > 1 { add_crossed(junction, place, edit crossed) }
+  }
+
   crossed
 }
 
@@ -51,16 +30,14 @@ fn add_crossed(junction: [Pass], place: Point, edit crossed: Set<RingId>) {
     for index, pass in junction {
       for other in junction[..index] {
         if any_pair(pass.legs, other.legs, (a, b) => a.crosses(b)) {
-          for ring in [pass.ring, other.ring].filter_map(ring => ring) { crossed.add(ring) }
+          crossed.extend([pass.ring, other.ring])
         }
       }
     }
   } else if may_be_tangled(junction.flat_map(pass => pass.legs), place) {
     var strands = List<Strand>()
     for index, pass in junction {
-      if pass.ring is some(ring) {
-        strands.append(pass.legs.map(leg => Strand(leg, index, ring)))
-      }
+      strands.append(pass.legs.map(leg => Strand(leg, index, pass.ring)))
     }
 
     add_crossing(strands, strands, false, edit crossed)

@@ -4,24 +4,25 @@ import ./dateline { Path }
 import ./edges { RingId }
 import ./grid { Grid, Point, full_turn, half_turn }
 import ./legs { Corner, Leg }
+import ./rings { AreaRing }
 
-// The legs that a ring follows as it comes to the point and leaves it again. `ring` is none if
-// it's one that can't be pinched.
-pub data Pass { ring: RingId?, place: Point, legs: List<Leg> }
+// The legs that a ring follows as it comes to a place and leaves it again. `is_whole` says
+// whether the ring was drawn whole.
+pub data Pass { ring: RingId, is_whole: Bool, place: Point, legs: List<Leg> }
 
 // Follows the ring from each leg that arrives at the place to the one that leaves, which may be the
 // same one.
-pub fn Pass.new(ring: RingId?, path: Path, arrivals: [Size], place: Point, rounding: Grid) -> Pass {
+pub fn Pass.new(ring: AreaRing, arrivals: [Size], place: Point, rounding: Grid) -> Pass {
   var legs = List<Leg>()
   for first in arrivals {
-    for later in 0..path.vertices.size - 1 {
-      leg = leg_near(path, first + later, place, rounding)
+    for later in 0..ring.path.vertices.size - 1 {
+      leg = leg_near(ring.path, first + later, place, rounding)
       legs.push(leg)
       if not leg.to.is_here { break }
     }
   }
 
-  Pass { ring, place, legs }
+  Pass { ring: ring.id, is_whole: ring.fate is :whole, place, legs }
 }
 
 // Goes back from a leg that's written at the place, to the one by which its ring arrived there.

@@ -4,15 +4,15 @@ import ../problems { CollapseKind }
 import ./crossings
 import ./fates { Settled }
 import ./grid { Grid }
+import ./junctions { Survey }
 import ./pinches
-import ./visits { Visits }
 
 // A ring that's pinched, or that only crossed as given, was drawn whole all the same. So finding
 // those reads the fates, and doesn't change them.
 pub fn kinds(area: Settled, rounding: Grid) -> List<List<CollapseKind>> {
-  visited = Visits(area.boundary)
-  pinched = pinches.find(area.rings, visited, rounding)
-  crossed = crossings.find(area.rings, visited, rounding)
+  survey = Survey(area, rounding)
+  pinched = pinches.find(survey)
+  crossed = crossings.find(survey)
 
   area.rings.map(ring => {
     if ring.fate is :vanished { return [:vanished] }

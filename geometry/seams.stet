@@ -2,16 +2,18 @@
 // of a band round the world meet. That's written on both sides of the map, but like a cut, it
 // bounds no ground. This file has all that a seam means for the report:
 //
-// - A band loses nothing if some of its seam isn't written. See `is_flattened`.
-// - Anything may cross a seam. See `Seam.leave_out`.
-// - A pinch against the outline's seam has its own rule. See `Seam.surrounds` and `is_pinched`.
+// - A band isn't flattened if some of its seam isn't written. See `is_flattened`.
+// - Anything may cross a seam. See `Seam.leave_out_legs`.
+// - A pinch against the outline's seam has its own rule. See `Seam.leave_out_visits` and `pinched`.
 
 import ./dateline { Path, Segment, Vertex, slack }
-import ./edges { Edge }
+import ./edges { Edge, RingId }
 import ./grid { Point, full_turn, half_turn, quarter_turn }
 import ./legs { Corner, Leg }
 import ./passes { Pass }
+import ./rings { AreaRing }
 import ./stretches { Stretch, Stretches }
+import ./visits { Visit }
 
 // Its latitudes are rounded. Most rings have an empty one.
 pub type Seam { shared: Stretches = Stretches() }
@@ -72,20 +74,45 @@ pub fn is_flattened(path: Path, written: Stretches) -> Bool {
   })
 }
 
-// Drops the legs that run along the seam from a pass by its own ring, so that nothing crosses them.
-pub fn Seam.leave_out(self, edit pass: Pass) {
-  if not @shared.has(pass.place) { return }
-  pass.legs.retain(leg => [leg.from, leg.to].any(corner => (corner.x - half_turn).abs() > slack))
+// Drops the legs that run along the seam from its own ring's passes, so that nothing crosses them.
+pub fn Seam.leave_out_legs(self, edit passes: List<Pass>) {
+  for edit pass in passes {
+    if not @shared.has(pass.place) { continue }
+    pass.legs.retain(leg => [leg.from, leg.to].any(corner => (corner.x - half_turn).abs() > slack))
+  }
 }
 
-// Whether a place is on the seam, and isn't at an end of it. There, the outline's segments along
-// the date line aren't a boundary to be apart from, and `is_pinched` decides instead.
-pub fn Seam.surrounds(self, place: Point) -> Bool { @shared.surrounds(place) }
+// Drops the outline's visits along the date line that are within its seam, where `pinched` decides
+// instead. The seam's two ends are corners like any others.
+pub fn Seam.leave_out_visits(self, edit along: List<Visit>) {
+  along.retain(visit => not @shared.surrounds(visit.place))
+}
 
-// Whether a ring is pinched against the outline's seam, given its passes through places that the
-// seam surrounds. `hole` is its own boundary, and is empty if it's the outline. It's pinched where
-// it kept to one side as given, unless it takes the ground on the other side too.
-pub fn is_pinched(passes: [Pass], hole: [Edge]) -> Bool {
+// The whole rings that are pinched against the seam of an outline that's whole too.
+pub fn pinched(rings: [AreaRing], junctions: Map<Point, List<Pass>>) -> Set<RingId> {
+  require rings.size > 0
+
+  if rings[0].fate is not :whole { return Set() }
+  seam = Seam(rings[0].path)
+  var on_seam = Map<RingId, List<read Pass>>()
+  for place, junction in junctions {
+    if not seam.shared.surrounds(place) { continue }
+    for pass in junction { on_seam.get_or_insert(pass.ring, []).push(pass) }
+  }
+
+  var found = Set<RingId>()
+  for ring in rings {
+    passes = on_seam.get(ring.id) else continue
+    hole: [Edge] = if ring.id == 0 { [] } else { ring.enclosed }
+    if ring.fate is :whole and has_closed_gap(passes, hole) { found.add(ring.id) }
+  }
+
+  found
+}
+
+// Whether a ring kept to one side of the seam as given, in any of its passes through it. There was
+// no gap if it's a hole that takes the ground on the other side too.
+fn has_closed_gap(passes: [read Pass], hole: [Edge]) -> Bool {
   taken_west = stretches.along(hole.filter(edge => edge.low.x == half_turn))
   taken_east = stretches.along(hole.filter(edge => edge.high.x == -half_turn))
   passes.any(pass => match side_of_date_line(pass) {
