@@ -6,7 +6,7 @@ import ./overlay { Overlay }
 import ./regions { Damage, Region }
 import ./rings { AreaRing, ground_of }
 import ./seams
-import ./snap { HotPoints }
+import ./snap
 import ./stretches
 
 // An area whose rings have their final fates. Each edge of its boundary names the ring that it
@@ -55,12 +55,7 @@ fn holes_vanished(holes: [AreaRing], ground: Region, rounding: Grid) -> Set<Ring
   if suspects.is_empty() { return vanished }
 
   // A corner isn't hot if its edges cancelled out against another ring's before they were bent.
-  var corners = Set.of(ground.hot)
-  for hole in suspects {
-    for edge in hole.enclosed { corners.extend([edge.low, edge.high]) }
-  }
-
-  hot = HotPoints(corners.keys())
+  hot = snap.with_ends(ground.hot, suspects.flat_map(hole => hole.enclosed))
   for hole in suspects {
     if edges.cancel_out(hot.fragments(hole.enclosed, rounding)) { vanished.add(hole.id) }
   }

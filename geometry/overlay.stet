@@ -1,7 +1,7 @@
 // Lays an area's rings over one another, to find which holes cover each part of the outline. A
 // winding number could only count them.
 
-import ./edges { RingId, coinciding, distinct }
+import ./edges { Edge, RingId, coinciding, distinct }
 import ./grid { Grid }
 import ./regions
 import ./rings { AreaRing }
@@ -16,24 +16,30 @@ type Event = crosses(RingId) | arrives
 pub fn Overlay.new(rings: [AreaRing], rounding: Grid) -> Overlay {
   // Edges that coincide don't cancel out here, since each ring has to be kept track of. So one of
   // them is swept, but all of them are bent.
-  var laid = regions.close_cuts(rings.flat_map(ring => ring.enclosed))
-  edges.sort(edit laid)
+  given = rings.flat_map(ring => ring.enclosed)
+  var laid = laid_out(given)
   untangled = snap.untangle(distinct(laid), rounding, (_, hot) => {
-    laid = hot.fragments(laid, rounding)
-    edges.sort(edit laid)
+    // The cuts aren't swept, but their ends are hot like those of any other edges.
+    cuts = regions.close_cuts(given).filter(edge => edge.is_on_date_line())
+    laid = laid_out(snap.with_ends(hot, cuts).fragments(laid, rounding))
     distinct(laid)
   })
 
   groups = coinciding(laid)
   var walk = List<Event>()
   for index in tour(untangled.below) {
-    // No face is beyond the date line.
-    if untangled.edges[index].is_on_date_line() { continue }
     for ring in groups[index].filter_map(edge => edge.ring()) { walk.push(:crosses(ring)) }
     walk.push(:arrives)
   }
 
   Overlay { walk }
+}
+
+// The edges in sweep order. Those on the date line are left out, as no face is beyond them.
+fn laid_out(given: [Edge]) -> List<Edge> {
+  var laid = given.filter(edge => not edge.is_on_date_line())
+  edges.sort(edit laid)
+  laid
 }
 
 // The order in which to cross the edges, given the one below each. The walk goes up over an edge,

@@ -2,7 +2,7 @@
 
 import ./edges { Edge, RingId, Weight, all_on_grid, plus }
 import ./grid { Grid, Latitude, Point, half_turn }
-import ./snap
+import ./snap { HotPoints }
 
 pub type Region {
   // In sweep order. The edges meet only at their ends, and have a weight of 1 if the inside is
@@ -47,7 +47,7 @@ pub fn find(
   var flattened = Set<RingId>()
   merged = edges.merge(close_cuts(given), edit flattened, last)
   untangled = snap.untangle(merged, rounding, (tangled, hot) => {
-    edges.merge(hot.fragments(tangled, rounding), edit flattened, last)
+    edges.merge(HotPoints(hot).fragments(tangled, rounding), edit flattened, last)
   })
 
   winding_above = windings_above(untangled.edges, untangled.below)

@@ -25,23 +25,22 @@ pub data Untangled {
 }
 
 // Sweeps edges that are in sweep order and don't coincide. If they're tangled, it snaps them and
-// sweeps again. `bend` then returns their fragments in the same form, since it's for the caller to
-// say what becomes of fragments that coincide.
+// sweeps again. `bend` is then given the edges and the hot points, and returns the fragments in
+// the same form, since it's for the caller to say what becomes of those that coincide.
 pub fn untangle(
   take edges: List<Edge>,
   rounding: Grid,
-  bend: fn([Edge], HotPoints) -> List<Edge>,
+  bend: fn([Edge], [Point]) -> List<Edge>,
 ) -> Untangled {
   claim result.below.size == result.edges.size
   claim every index, under in result.below { (under else -1) < index }
 
   if sweep.edges_below(edges) is some(below) { return Untangled { edges, below } }
 
-  (points, crossed) = hot_points(edges, rounding)
-  hot = HotPoints(points)
+  (hot, crossed) = hot_points(edges, rounding)
   bent = bend(edges, hot)
   below = sweep.edges_below(bent) else panic("snap rounding leaves no tangles")
-  Untangled { edges: bent, below, hot: hot.points, crossed }
+  Untangled { edges: bent, below, hot, crossed }
 }
 
 // Hot points, and a tree that finds those near an edge.
@@ -53,6 +52,13 @@ pub fn HotPoints.new(take points: List<Point>) -> HotPoints {
 
   tree = BoxTree(points.map(point => Stroke { from: point, to: point }))
   HotPoints { points, tree }
+}
+
+// These hot points, and the ends of some more edges.
+pub fn with_ends(hot: [Point], edges: [Edge]) -> HotPoints {
+  var points = Set.of(hot)
+  for edge in edges { points.extend([edge.low, edge.high]) }
+  HotPoints(points.keys())
 }
 
 // Bends each edge through the hot points that it passes.
