@@ -9,7 +9,7 @@ import ./fates { Settled }
 import ./grid { Grid, Point }
 import ./passes { Pass }
 import ./rings { AreaRing }
-import ./seams { Seam }
+import ./seams
 import ./visits { Visit, Visits, arrivals }
 
 // The passes through each place, in order of their rings.
@@ -27,7 +27,7 @@ pub fn Survey.junctions_for_pinches(self) -> Junctions {
   @gather((ring, later) => match ring.fate {
     :whole => {
       var along = @visited.along_date_line(ring.path, ring.enclosed)
-      if ring.id == 0 { Seam(ring.path).leave_out_visits(edit along) }
+      if ring.id == 0 { seams.leave_out_visits(ring.path, edit along) }
       @passes(ring, @visited.written(ring.id) + along)
     }
     // It can't be pinched itself, so it only matters where a later ring touches it.
@@ -44,7 +44,7 @@ pub fn Survey.junctions_for_crossings(self) -> Junctions {
       :vanished | :outside => return []
     }
 
-    Seam(ring.path).leave_out_legs(edit own)
+    seams.leave_out_legs(ring.path, edit own)
     own
   })
 }

@@ -3,8 +3,8 @@
 // bounds no ground. This file has all that a seam means for the report:
 //
 // - A band isn't flattened if some of its seam isn't written. See `is_flattened`.
-// - Anything may cross a seam. See `Seam.leave_out_legs`.
-// - A pinch against the outline's seam has its own rule. See `Seam.leave_out_visits` and `pinched`.
+// - Anything may cross a seam. See `leave_out_legs`.
+// - A pinch against the outline's seam has its own rule. See `leave_out_visits` and `pinched`.
 
 import ./dateline { Path, Segment, Vertex, slack }
 import ./edges { Edge, RingId }
@@ -15,12 +15,10 @@ import ./rings { AreaRing }
 import ./stretches { Stretch, Stretches }
 import ./visits { Visit }
 
-// Its latitudes are rounded. Most rings have an empty one.
-pub type Seam { shared: Stretches = Stretches() }
-
-pub fn Seam.new(path: Path) -> Seam {
+// A ring's seam, with its latitudes rounded. It's empty for most rings.
+fn seam_of(path: Path) -> Stretches {
   by_longitude = date_line_segments(path)
-  if path.vertices.size < 2 or by_longitude.is_empty() { return Seam {} }
+  if path.vertices.size < 2 or by_longitude.is_empty() { return Stretches() }
 
   longitudes = by_longitude.keys()
   (west, east) = (longitudes.min(), longitudes.max())
@@ -36,7 +34,7 @@ pub fn Seam.new(path: Path) -> Seam {
     }
   }
 
-  Seam { shared: stretches.overlaps(ends) }
+  stretches.overlaps(ends)
 }
 
 // A ring's segments along the date line, by their longitude before any wrapping, in half turns. So
@@ -62,41 +60,51 @@ fn reaches_date_line(vertex: Vertex, outward: Int) -> Bool {
   east == 0 or (east.abs() <= slack and east.sign() == outward)
 }
 
-// Whether a ring lost anything along the date line, given the stretches that are
-// written. Its segments there are replaced when cuts are closed, so `regions` can't tell.
+// Whether a ring lost anything along the date line, given the stretches that are written. Its
+// segments there are replaced when cuts are closed, so `regions` can't tell.
 pub fn is_flattened(path: Path, written: Stretches) -> Bool {
-  seam = Seam(path)
-  date_line_segments(path).any((_, segments) => {
+  by_longitude = date_line_segments(path)
+  if by_longitude.is_empty() { return false }
+
+  seam = seam_of(path)
+  by_longitude.any((_, segments) => {
     // A spike or an inlet that has closed up may lie on a cut, which is written all the same.
     own = segments.map(stretch_of)
-    own.any(stretch => not written.covers_with(seam.shared, stretch))
+    own.any(stretch => not written.covers_with(seam, stretch))
       or not stretches.overlaps(own).is_empty()
   })
 }
 
-// Drops the legs that run along the seam from its own ring's passes, so that nothing crosses them.
-pub fn Seam.leave_out_legs(self, edit passes: List<Pass>) {
+// Drops the legs that run along a ring's seam from its passes, so that nothing crosses them.
+pub fn leave_out_legs(path: Path, edit passes: List<Pass>) {
+  if passes.is_empty() { return }
+
+  seam = seam_of(path)
   for edit pass in passes {
-    if not @shared.has(pass.place) { continue }
+    if not seam.has(pass.place) { continue }
     pass.legs.retain(leg => [leg.from, leg.to].any(corner => (corner.x - half_turn).abs() > slack))
   }
 }
 
 // Drops the outline's visits along the date line that are within its seam, where `pinched` decides
 // instead. The seam's two ends are corners like any others.
-pub fn Seam.leave_out_visits(self, edit along: List<Visit>) {
-  along.retain(visit => not @shared.surrounds(visit.place))
+pub fn leave_out_visits(outline: Path, edit along: List<Visit>) {
+  if along.is_empty() { return }
+
+  seam = seam_of(outline)
+  along.retain(visit => not seam.surrounds(visit.place))
 }
 
 // The whole rings that are pinched against the seam of an outline that's whole too.
 pub fn pinched(rings: [AreaRing], junctions: Map<Point, List<Pass>>) -> Set<RingId> {
   require rings.size > 0
 
-  if rings[0].fate is not :whole { return Set() }
-  seam = Seam(rings[0].path)
+  if junctions.is_empty() or rings[0].fate is not :whole { return Set() }
+
+  seam = seam_of(rings[0].path)
   var on_seam = Map<RingId, List<read Pass>>()
   for place, junction in junctions {
-    if not seam.shared.surrounds(place) { continue }
+    if not seam.surrounds(place) { continue }
     for pass in junction { on_seam.get_or_insert(pass.ring, []).push(pass) }
   }
 
