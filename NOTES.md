@@ -45,9 +45,9 @@ None.
   Nothing is reported for that.
 - A route drops an edge from -180 to 180 as a repeat, since data that's already cut has such edges.
   The usual rectangle of the whole world has two of them, so it vanishes, and is reported.
-- A segment counts as 180 degrees if it's within 4e-13 of that, for the error in floats. It goes east
-  if the given longitude rises, and otherwise west. If rounding stretches it, it gets a point at
-  longitude 0.
+- A segment counts as 180 degrees if it's within 4e-13 of that, for the error in floats. It goes
+  east if the given longitude rises, and otherwise west. If rounding stretches it, it gets a point
+  at longitude 0.
 - A ring whose longitudes make a full turn is refused, but a route round the world is written. Such
   rings include the usual Antarctica, whose last edge goes from 180 straight to -180, and a wedge
   whose corner on the pole takes it round, such as (170, 80), (-170, 80), (0, 90). One that comes
@@ -95,8 +95,8 @@ None.
 
 ### Boxes
 - Equal numbers never count as a full turn, however large.
-- If west is a turn or more above east, they're also the same meridian if, read to 13 places, west is
-  at most 4e-13 past whole turns.
+- If west is a turn or more above east, they're also the same meridian if, read to 13 places, west
+  is at most 4e-13 past whole turns.
 - If rounding closes the gap between a box's sides, it's written from -180 to 180, and reported as a
   band round the world is: `:pinched` if they meet on the date line, and otherwise `:flattened`.
 

@@ -1,30 +1,132 @@
 # mapwriter
 
-A Stet package that writes points, routes and areas as GeoJSON (RFC 7946). It cuts shapes at the
-date line, puts each hole in the right piece, orients rings, rounds coordinates consistently, adds
-bounding boxes and reports whatever collapsed. Routes and areas can follow great circles, and
-an area can be made from a box's four numbers.
+mapwriter is a Stet package that writes points, routes and areas as GeoJSON (RFC 7946), the usual
+text format for web maps. Use it so that a route over the Pacific isn't drawn across the whole
+world. It cuts shapes at the date line, puts each hole in the right piece, gives rings the direction
+that readers expect, rounds coordinates consistently and adds bounding boxes. It also reports
+anything that collapsed, such as a hole that's too small to draw.
 
-Add it to your project with `stet add PATH/TO/mapwriter local/mapwriter`, and then:
+## Writing a map
+
+Add the package to your project with `stet add PATH/TO/mapwriter local/mapwriter`. Make features
+from longitudes and latitudes, and pass them to `write` with the number of decimal places to keep.
 
 ```stet
-import local/mapwriter { at, route }
+import local/mapwriter { area, at, route }
 
 fn main() {
   flight = route([at(170.0, 0.0), at(-160.0, 10.0)]).with_property("name", "Pacific")
-  written = mapwriter.write([flight], precision: 2)
+
+  outline = [at(176.0, -21.0), at(-176.0, -21.0), at(-176.0, -15.0), at(176.0, -15.0)]
+  rock = [at(177.001, -20.001), at(177.002, -20.001), at(177.002, -20.003)]
+  survey = area(outline, holes: [rock]).with_property("name", "Survey")
+
+  written = mapwriter.write([flight, survey], precision: 2)
   Console.print(written.geojson)
   for collapse in written.collapsed { Log.line("{collapse}") }
 }
 ```
 
+If that's your src/main.stet, `stet run src/main.stet` prints this. Both shapes have been cut in
+two.
+
 ```json
-{"type":"FeatureCollection","bbox":[170,0,-160,10],"features":[
-{"type":"Feature","bbox":[170,0,-160,10],"geometry":{"type":"MultiLineString","coordinates":[[[170,0],[180,3.33]],[[-180,3.33],[-160,10]]]},"properties":{"name":"Pacific"}}
+{"type":"FeatureCollection","bbox":[170,-21,-160,10],"features":[
+{"type":"Feature","bbox":[170,0,-160,10],"geometry":{"type":"MultiLineString","coordinates":[[[170,0],[180,3.33]],[[-180,3.33],[-160,10]]]},"properties":{"name":"Pacific"}},
+{"type":"Feature","bbox":[176,-21,-176,-15],"geometry":{"type":"MultiPolygon","coordinates":[[[[-180,-21],[-176,-21],[-176,-15],[-180,-15],[-180,-21]]],[[[176,-21],[180,-21],[180,-15],[176,-15],[176,-21]]]]},"properties":{"name":"Survey"}}
 ]}
 ```
 
-demo/main.stet also draws an area with holes. Run it with `stet run demo/main.stet`.
+The rock is too small to draw at two places, so it's in the report, which the last line logs:
+
+```text
+"feature 1, part 0, hole 0: left out, as nothing remains of it at this precision"
+```
+
+`write` refuses what it can't draw, such as an area that encircles a pole, and says why. You can
+also make an area from the four sides of a [box](#boxes), and have a route or an area curve along
+[great circles](#great-circles). demo/main.stet is another example.
+
+## What's proved
+
+Stet proves the rules below, for curved features as well as straight ones. mapwriter_spec.stet has
+the terms of the claims on `write`. Two things are only tested throughout:
+
+- The proofs start once each position has been read into whole numbers. So they leave out the calls
+  that make a feature, and reading its floats: wrapping a longitude, and deciding that a position or
+  a tolerance is valid.
+- They don't show that a route follows the path that was given, that an area covers the ground that
+  was given with each hole in the right piece, or that their corners are rounded as points are.
+
+These are the rules:
+
+- **The text** is the layout in geojson_spec.stet, with one feature for each that was given, in
+  order. That the layout is valid GeoJSON, and how ids and property values are encoded, is only
+  tested.
+- **No segment** of a route or a ring spans more than 180 degrees of longitude.
+- **Every ring is closed.** Outer rings run counterclockwise and holes clockwise, by the sign of
+  their area. That no ring has an area of zero is checked on every call.
+- **Every coordinate** of a point, a line or a ring is printed exactly, as a plain decimal with no
+  more places than the precision.
+- **A point** is written at the nearest value, with halves going east and north, so equal points
+  round identically.
+- **A box covers just its ground.** Think of the map as squares that are one step of the precision
+  wide. A square is covered once if its middle is in the box, and otherwise not at all. Each piece
+  is a rectangle with no spare positions. Telling that a box is 360 degrees wide or more, or that
+  its sides are the same meridian, is only tested. So are the longitudes that are covered by a box
+  that wide, or by one whose sides are within 4e-13 of the same meridian once they're read.
+- **Boxes that share a side have no gap or overlap,** if both give that side as the same number.
+  Sides that differ by the error in floats, such as 0.45 and 0.3 + 0.15, can round a step apart.
+- **A bounding box** holds every point and segment of its feature, or of the whole collection, and
+  is only left out if there are none. That it's the narrowest is only tested.
+- **`write` refuses** exactly when a position or a tolerance isn't valid, a curved leg has opposite
+  ends, a box's south is above its north, or a ring encircles a pole. That means that the ring as
+  given goes further one way in longitude than it comes back, so curving it makes no difference.
+  Deciding that ends are opposite is only tested, and so are the refusal's place and reason.
+- **A curved leg gets the same added positions in both directions,** before they're rounded and cut.
+  That it's then written the same is only tested. So is all of the trigonometry: that the positions
+  are on the arc, and that the line is within the tolerance.
+- **The report** has each route that rounds to one place, and each other route's count of merged
+  positions. If nothing at all is left of a feature, it has each of its areas, or its box. These
+  entries are at the right places. The rest is only tested: an area that vanishes beside others that
+  are written, what happens to rings and holes, telling a merged position from an exact repeat, and
+  that no entry is false.
+- **Every loop ends,** and no index, conversion or sum in the package can fail, apart from the
+  checks below.
+
+### What's checked on every call
+
+Six facts about an area's boundary and one about arcs aren't proved, and `write` panics if one is
+false. No input is known to do that. `stet add` counts them as the package's 7 panics.
+
+- Snap rounding leaves no edges tangled.
+- The edges that are then kept aren't tangled either.
+- The edges link up into loops with no loose ends.
+- Each loop has an area.
+- Each hole has ground around it.
+- No tally of overlapping edges or rings passes 2^56.
+- The latitude that's worked out for a point on an arc is a number from -90 to 90.
+
+## What's tested
+
+Besides worked examples, the tests write random shapes, read the text back and compare it with plain
+models that share no code with the writer. The shapes often cross, touch and collapse, and they
+favor the date line and the poles. The tests check these things:
+
+- Routes follow their paths and areas cover their ground, to within the rounding. Holes are inside
+  their outlines, and no rings cross.
+- The report says what happened to each ring, and a sound shape has no entry but its merged
+  positions. For an area that's cut, that last check is only made at 6 and 12 places. Which ring is
+  pinched by a bent edge, and judging a touch to 13 places, are only tested by examples.
+- Curved legs stay within their tolerance and are written the same in reverse. Legs over or to a
+  pole are only tested by examples. A curved area is written as a straight one with the added
+  positions would be.
+- A box is written as the area that spells it out, and a row of boxes has no gap or overlap.
+- A collection has each of its parts, the right places in its report and its refusals, and the
+  narrowest bounding boxes.
+
+`stet prove` checks the proofs, and `stet test --scripts` runs the tests and the large inputs in
+test/.
 
 ## Calls
 
@@ -40,9 +142,9 @@ demo/main.stet also draws an area with holes. Run it with `stet run demo/main.st
 | `write(features, precision)` | Returns the `geojson` text, and what `collapsed`. The precision is 0 to 12 decimal places, and 6 is about 10 cm. |
 
 **Every segment goes the short way round,** in a straight line on the flat map unless you ask for
-great circles. So one from -100 to 100 crosses the Pacific, and one from -180 to 180 has no width. To
-go the long way, add a position in between. One of 180 degrees goes the way that its longitudes are
-given.
+great circles. So one from -100 to 100 crosses the Pacific, and one from -180 to 180 has no width.
+To go the long way, add a position in between. One of 180 degrees goes the way that its longitudes
+are given.
 
 **The parts of one feature aren't merged or checked against each other.** Strict readers reject a
 MultiPolygon whose parts overlap or share a border, so merge those first, or make them separate
@@ -97,12 +199,14 @@ ellipsoid can be further away than the tolerance.
 - **An area** is cut, checked and reported as if you had given the added positions. But they never
   count as merged, or in a refusal's numbers.
 
-`write` refuses any other tolerance (`:bad_tolerance`), and a leg whose ends are within 0.001 degrees
-of being opposite on the globe (`:opposite_ends`). Add a position in between to say which way it goes.
+`write` refuses any other tolerance (`:bad_tolerance`), and a leg whose ends are within 0.001
+degrees of being opposite on the globe (`:opposite_ends`). Add a position in between to say which
+way it goes.
 
 ## The report
 
-Each `Collapse` has a `place` (the feature, its part and perhaps a hole, counted from 0) and a `kind`.
+Each `Collapse` has a `place` (the feature, its part and perhaps a hole, counted from 0) and a
+`kind`.
 
 | Kind | What happened |
 |-|-|
@@ -123,118 +227,30 @@ report doesn't show that the data was sound.
 If the ends of a band round the world meet on the date line as given, a hole across them is no loss
 to it. So a mask of the world with a hole round Fiji has an empty report.
 
-If a band is already `:crossed` or `:flattened`, a hole that's written touching its ends may get no
-`:pinched` or `:crossed`, and the band may get no `:crossed` for it.
+If a band round the world is already `:crossed` or `:flattened`, a hole that's written touching its
+ends may get no `:pinched` or `:crossed`, and the band may get no `:crossed` for it.
 
-## What's proved
+## Limits on size and speed
 
-These hold for curved features as well as straight ones. mapwriter_spec.stet has the terms of the
-claims on `write`. Two gaps apply throughout:
+The package sets no limit on the number of features or positions, but it builds the whole text in
+memory. These times are rough.
 
-- The proofs start once each position has been read into whole numbers. The calls that make a
-  feature are only tested, and so is reading its floats: wrapping a longitude, and deciding that a
-  position or a tolerance is valid.
-- That a route follows the path that was given, or that an area covers the ground that was given
-  with each hole in the right piece, is only tested. So is rounding their corners as points are.
+| Input | Time |
+|-|-|
+| An area of a million positions | 1 second, or 2 if it's tangled |
+| A million boxes | 1 second |
+| Ten thousand long flights, at a tolerance of 0.01 | 0.3 seconds |
+| A million short legs along great circles | Up to a quarter longer than straight ones |
+| An area with up to 100,000 touches | A few microseconds more for each |
 
-The rules:
+Some unusual areas are slower:
 
-- **The text** is the layout in geojson_spec.stet, with one feature for each that was given, in
-  order. That the layout is valid GeoJSON, and how ids and property values are encoded, is only
-  tested.
-- **No segment** of a route or a ring spans more than 180 degrees of longitude.
-- **Every ring is closed.** Outer rings run counterclockwise and holes clockwise, by the sign of
-  their area. That no ring has an area of zero is checked on every call.
-- **Every coordinate** of a point, a line or a ring is printed exactly, as a plain decimal with no
-  more places than the precision.
-- **A point** is written at the nearest value, with halves going east and north, so equal points
-  round identically.
-- **A box covers just its ground.** Think of the map as squares that are one step of the precision
-  wide. A square is covered once if its middle is in the box, and otherwise not at all. Each piece
-  is a rectangle with no spare positions. Telling that a box is 360 degrees wide or more, or that
-  its sides are the same meridian, is only tested. So are the longitudes that are covered by a box
-  that wide, or by one whose sides are within 4e-13 of the same meridian once they're read.
-- **Boxes that share a side have no gap or overlap,** if both give that side as the same number.
-  Sides that differ by the error in floats, such as 0.45 and 0.3 + 0.15, can round a step apart.
-- **A bounding box** holds every point and segment of its feature, or of the whole collection, and
-  is only left out if there are none. That it's the narrowest is only tested.
-- **`write` refuses** exactly when a position or a tolerance isn't valid, a curved leg has opposite
-  ends, a box's south is above its north, or a ring encircles a pole. That means that the ring as
-  given goes further one way in longitude than it comes back, so curving it makes no difference.
-  Deciding that ends are opposite is only tested, and so are the refusal's place and reason.
-- **A curved leg gets the same added positions in both directions,** before they're rounded and cut.
-  That it's then written the same is only tested. So is all of the trigonometry: that the positions
-  are on the arc, and that the line is within the tolerance.
-- **The report** has each route that rounds to one place, and each other route's count of merged
-  positions. If nothing at all is left of a feature, it has each of its areas, or its box. These
-  entries are at the right places. The rest is only tested: an area that vanishes beside others that
-  are written, what happens to rings and holes, telling a merged position from an exact repeat, and
-  that no entry is false.
-- **Every loop ends,** and no index, conversion or sum in the package can fail, apart from the checks
-  below.
-
-## What's checked on every call
-
-Six facts about an area's boundary and one about arcs aren't proved, and `write` panics if one is
-false. No input is known to do that. `stet add` counts them as the package's 7 panics.
-
-- Snap rounding leaves no edges tangled.
-- The edges that are then kept aren't tangled either.
-- The edges link up into loops with no loose ends.
-- Each loop has an area.
-- Each hole has ground around it.
-- No tally of overlapping edges or rings passes 2^56.
-- The latitude that's worked out for a point on an arc is a number from -90 to 90.
-
-## What's tested
-
-Random routes and areas, which often cross, touch and collapse, are written, read back and compared
-with a plain model. The tests check that they cover the same ground to within the rounding, that
-holes are inside their outlines, that no rings cross, and that no part of a ring is lost unreported.
-Merged positions are counted as the model counts them, and a sound shape has nothing else in its
-report and keeps its rounded corners. For an area that's cut, that last check is only made at 6 and
-12 places. Dense tangles are tried at every precision, and so are computed spans of 180 degrees.
-If rounding stretches such a span, the point that it gets is checked to be on the segment.
-
-For areas made of whole squares, on the date line and off it, counting the squares says which rings
-have to be reported as vanished, flattened or outside, and which mustn't be. Where holes overlap,
-those that are outside have to be ones that can all be deleted together. Random thin holes have to
-be reported as vanished just if they close up, whether they're on the ground, in a hole or outside.
-
-Random areas whose corners are on or beside their other edges are written at 0 places, on the date
-line and off it. A pinch has to be a touch in the text, and if nothing touched as given, a touch in
-the text has to be reported. Where no edge was bent, a walk along each ring says which are pinched.
-Which ring is pinched by a bent edge, and judging to 13 places, are tested by examples. When the
-corners are nudged, the same walk says which rings crossed as given and have to be reported.
-
-Random holes across the ends of a band have to be reported as they are across a cut, apart from a
-pinch against those ends.
-
-Random collections of points, routes and areas with several parts are checked for their pieces, the
-places in their reports and refusals, and the narrowest bounding boxes.
-
-Random curved legs, which favor the poles, the date line and ends that are nearly opposite, are
-compared with a model that halves arcs in space. They have to be within the tolerance, get nothing
-but a cut if they're nearly straight, and be written the same in reverse and whole turns away. Legs
-over or to a pole are tested by examples. Random curved areas have to be written and reported just as
-straight ones that are given the added positions, apart from the count of merged positions.
-
-Random boxes have to get the same corners, bounding box and report as the areas that spell them out.
-A row of them round the world has to be written with no gap or overlap, and a view that's computed
-to be 360 degrees wide has to be the whole world. One that's computed to go from a meridian to
-itself has to vanish. test/tiles.stet writes a million tiles, which takes about a second.
-
-test/great_circles.stet times curves. Ten thousand long flights at 0.01 take about 0.3 seconds, and a
-million short legs take up to a quarter longer than they do straight.
-
-test/large.stet writes shapes of a million positions. Such an area takes about a second, or two if
-it's tangled. Time grows quadratically when very many edges span the same longitudes: an area that
-crosses the date line 400,000 times takes about 13 seconds. A tangled one with 100,000 long edges
-side by side takes 2 to 7, and test/long_edges.stet times shapes like that.
-
-test/pinches.stet times areas with up to 100,000 touches, which add a few microseconds each. Time
-is quadratic if thousands of rings come to one written point, and either all overlapped there as
-given or touch a flattened ring that comes there as often: 20,000 of the latter take 4 seconds. It
-can also be for thousands of slanting edges that interleave within one step of a touch. If 50,000
-rings come to one point and any of them crossed there as given, finding those can take up to about
-20 seconds.
+- Time grows quadratically when very many edges span the same longitudes. An area that crosses the
+  date line 400,000 times takes about 13 seconds, and a tangled one with 100,000 long edges side by
+  side takes 2 to 7.
+- It's also quadratic if thousands of rings come to one written point, and either all overlapped
+  there as given or touch a flattened ring that comes there as often. With 20,000 of the latter, it
+  takes 4 seconds. It can be for thousands of slanting edges that interleave within one step of a
+  touch, too.
+- If 50,000 rings come to one point and any of them crossed there as given, finding those can take
+  up to about 20 seconds.
