@@ -9,8 +9,8 @@ import ./seams
 import ./snap
 import ./stretches
 
-// An area whose rings have their final fates. Each edge of its boundary names the ring that it
-// counts for.
+// An area whose rings have their final fates. Apart from the cuts, each edge of its boundary names
+// the ring that it counts for.
 pub type Settled { pub readonly rings: List<AreaRing>, pub readonly boundary: List<Edge> }
   where rings.size > 0
 
